@@ -1,0 +1,213 @@
+// The language that a caseworker writes formulas in, such as `600 - 50% * max(0, earnings - 200)`.
+import big { Integer }
+import scan { Scanner }
+import ./fraction { Fraction }
+
+pub type Formula {
+  root: Expression,
+  pub readonly names: Set<Text>,  // the facts and programs that it mentions
+}
+
+pub data DivisionByZero {}
+
+type Expression =
+  | number(Fraction)
+  | name(Text)
+  | negated(Expression)
+  | compare(Expression, Comparison, Expression)
+  | chain(Expression, List<(Operator, Expression)>)  // flat, so that a long sum isn't a deep tree
+  | call(Function, List<Expression>)
+
+table Operator | symbol: Str {
+  add          | "+"
+  subtract     | "-"
+  multiply     | "*"
+  divide       | "/"
+}
+
+// A symbol comes before any shorter one that it begins with.
+table Comparison | symbol: Str | if_less: Bool | if_equal: Bool | if_more: Bool {
+  at_most        | "<="        | true          | true           | false
+  at_least       | ">="        | false         | true           | true
+  unequal        | "<>"        | true          | false          | true
+  less           | "<"         | true          | false          | false
+  more           | ">"         | false         | false          | true
+  equal          | "="         | false         | true           | false
+}
+
+// A function with no `arity` takes one or more arguments.
+table Function | word: Str | arity: Int? {
+  least        | "min"     | none
+  greatest     | "max"     | none
+  all_of       | "and"     | none
+  any_of       | "or"      | none
+  choose       | "if"      | 3
+  floor        | "floor"   | 1
+  ceiling      | "ceil"    | 1
+  round        | "round"   | 1
+}
+
+const digits = ascii_set("0123456789")
+const name_characters = ascii_set_where(c => c is 'a'..='z' | 'A'..='Z' | '0'..='9' | '_')
+
+// Returns whether a formula could refer to something by this name.
+pub fn is_name(text: Str) -> Bool {
+  text.get(0) is some(first) and not first.is_digit() and text.skip(0, name_characters) == text.size
+}
+
+pub fn parse(text: Str) -> Formula fails scan.ParseError {
+  var input = scan.new(text), names = Set<Text>()
+  root = parse_comparison(edit input, edit names) catch TooDeep(_) {
+    fail input.error("the formula is nested too deeply")
+  }
+
+  input.expect_end()
+  Formula { root, names }
+}
+
+fn parse_comparison(edit input: Scanner, edit names: Set<Text>) -> Expression {
+  left = parse_sum(edit input, edit names)
+  for comparison in Comparison.all {
+    if input.eat_token(comparison.symbol) {
+      return :compare(left, comparison, parse_sum(edit input, edit names))
+    }
+  }
+
+  left
+}
+
+fn parse_sum(edit input: Scanner, edit names: Set<Text>) -> Expression {
+  first = parse_product(edit input, edit names)
+  var rest = List<(Operator, Expression)>()
+  while eat_operator(edit input, [:add, :subtract]) is some(operator) {
+    rest.push((operator, parse_product(edit input, edit names)))
+  }
+
+  if rest.is_empty() { first } else { :chain(first, rest) }
+}
+
+fn parse_product(edit input: Scanner, edit names: Set<Text>) -> Expression {
+  first = parse_operand(edit input, edit names)
+  var rest = List<(Operator, Expression)>()
+  while eat_operator(edit input, [:multiply, :divide]) is some(operator) {
+    rest.push((operator, parse_operand(edit input, edit names)))
+  }
+
+  if rest.is_empty() { first } else { :chain(first, rest) }
+}
+
+fn eat_operator(edit input: Scanner, operators: [Operator]) -> Operator? {
+  for operator in operators {
+    if input.eat_token(operator.symbol) { return operator }
+  }
+
+  none
+}
+
+fn parse_operand(edit input: Scanner, edit names: Set<Text>) -> Expression {
+  max_depth 200  // This keeps a damaged formula from overflowing the stack.
+
+  if input.eat_token("-") { return :negated(parse_operand(edit input, edit names)) }
+  if input.eat_token("(") {
+    inner = parse_comparison(edit input, edit names)
+    input.expect_token(")")
+    return inner
+  }
+
+  if input.skip_to_token() is some(next) and next.is_digit() {
+    return :number(parse_number(edit input))
+  }
+
+  start = input.offset()
+  word = input.eat_while(name_characters)
+  if word.is_empty() { fail input.error("expected a number or a name") }
+  if not input.eat_token("(") {
+    names.add(word)
+    return :name(word)
+  }
+
+  function = Function.all.first_where(known => known.word == word)
+    else fail input.error_at(start, "there is no function named {word}")
+  var arguments: List<Expression> = [parse_comparison(edit input, edit names)]
+  while input.eat_token(",") { arguments.push(parse_comparison(edit input, edit names)) }
+  input.expect_token(")")
+  if function.arity is some(arity) and arguments.size != arity {
+    fail input.error_at(start, "{word} takes {arity.with_noun("argument", "arguments")}")
+  }
+
+  :call(function, arguments)
+}
+
+fn parse_number(edit input: Scanner) -> Fraction {
+  whole = input.eat_while(digits)
+  decimals = if input.eat(".") { input.eat_while(digits) } else { "" }
+  all_digits = "{whole}{decimals}"
+  number = Integer.parse_decimal(all_digits, all_digits.size) else panic("these are all digits")
+  Fraction.scaled(number, if input.eat_token("%") { decimals.size + 2 } else { decimals.size })
+}
+
+// Works out the formula exactly. `values` has to hold each of its names.
+pub fn Formula.evaluate(self, values: Map<Text, Fraction>) -> Fraction fails DivisionByZero {
+  @root.evaluate(values)
+}
+
+fn Expression.evaluate(self, values: Map<Text, Fraction>) -> Fraction {
+  match self {
+    :number(number) => number
+    :name(name) => values.get(name) else panic("a formula's names are checked before it's used")
+    :negated(inner) => inner.evaluate(values).negated()
+    :compare(left, comparison, right) => {
+      truth(comparison.holds(left.evaluate(values), right.evaluate(values)))
+    }
+    :chain(first, rest) => {
+      var value = first.evaluate(values)
+      for (operator, operand) in rest { value = operator.apply(value, operand.evaluate(values)) }
+      value
+    }
+    :call(function, arguments) => function.apply(arguments, values)
+  }
+}
+
+fn truth(is_true: Bool) -> Fraction {
+  Fraction.whole(if is_true { 1 } else { 0 })
+}
+
+fn Expression.is_true(self, values: Map<Text, Fraction>) -> Bool { not @evaluate(values).is_zero() }
+
+fn Comparison.holds(self, left: Fraction, right: Fraction) -> Bool {
+  order = left.compare(right)
+  if order < 0 { @if_less } else if order == 0 { @if_equal } else { @if_more }
+}
+
+fn Operator.apply(self, left: Fraction, right: Fraction) -> Fraction {
+  match self {
+    :add => left.plus(right)
+    :subtract => left.minus(right)
+    :multiply => left.times(right)
+    :divide => left.divided_by(right) else fail DivisionByZero {}
+  }
+}
+
+// `if`, `and` and `or` work out only the arguments that they need, so they can guard a division.
+fn Function.apply(self, arguments: [Expression], values: Map<Text, Fraction>) -> Fraction {
+  match self {
+    :least => extreme(arguments, :less, values)
+    :greatest => extreme(arguments, :more, values)
+    :all_of => truth(arguments.all(argument => argument.is_true(values)))
+    :any_of => truth(arguments.any(argument => argument.is_true(values)))
+    :choose => arguments[if arguments[0].is_true(values) { 1 } else { 2 }].evaluate(values)
+    :floor => arguments[0].evaluate(values).rounded(:floor)
+    :ceiling => arguments[0].evaluate(values).rounded(:ceiling)
+    :round => arguments[0].evaluate(values).rounded(:half_up)
+  }
+}
+
+fn extreme(arguments: [Expression], beats: Comparison, values: Map<Text, Fraction>) -> Fraction {
+  var best = arguments[0].evaluate(values)
+  for argument in arguments[1..] {
+    value = argument.evaluate(values)
+    if beats.holds(value, best) { best = value }
+  }
+
+  best
+}
