@@ -1,0 +1,27 @@
+// The reasons why a case can't be reviewed.
+import scan
+import time { YearMonth }
+
+// `formula` says which one is meant, as in "the award of cash".
+pub type Problem =
+  | bad_name(name: Text)
+  | repeated_name(name: Text)
+  | bad_formula(formula: Text, error: scan.ParseError)
+  | unknown_name(formula: Text, name: Text)
+  | circular_programs(names: List<Text>)
+  | division_by_zero(formula: Text, month: YearMonth)
+  | result_too_large(formula: Text, month: YearMonth)
+
+pub Problem is Shown {
+  fn text(self) -> Text {
+    match self {
+      :bad_name(name) => "\"{name}\" isn't a name: use letters, digits and _, with no digit first"
+      :repeated_name(name) => "more than one fact or program is named {name}"
+      :bad_formula(formula, error) => "{formula}, column {error.column}: {error.message}"
+      :unknown_name(formula, name) => "{formula} uses {name}, which isn't a fact or a program"
+      :circular_programs(names) => "awards depend on themselves in a circle: {names.join(", ")}"
+      :division_by_zero(formula, month) => "{formula} divides by zero in {month}"
+      :result_too_large(formula, month) => "{formula} is too large to be money in {month}"
+    }
+  }
+}
