@@ -1,6 +1,6 @@
 // The reasons why a case can't be reviewed.
 import scan
-import time { YearMonth }
+import time { Date, YearMonth }
 
 // `formula` says which one is meant, as in "the award of cash".
 pub type Problem =
@@ -11,6 +11,9 @@ pub type Problem =
   | circular_programs(names: List<Text>)
   | division_by_zero(formula: Text, month: YearMonth)
   | result_too_large(formula: Text, month: YearMonth)
+  | unknown_fact(name: Text)
+  | processed_before_reported(fact: Text, happened: Date)
+  | conflicting_changes(fact: Text, happened: Date)
 
 pub Problem is Shown {
   fn text(self) -> Text {
@@ -22,6 +25,13 @@ pub Problem is Shown {
       :circular_programs(names) => "awards depend on themselves in a circle: {names.join(", ")}"
       :division_by_zero(formula, month) => "{formula} divides by zero in {month}"
       :result_too_large(formula, month) => "{formula} is too large to be money in {month}"
+      :unknown_fact(name) => "a change is to \"{name}\", which isn't one of the household's facts"
+      :processed_before_reported(fact, happened) => {
+        "the change to {fact} on {happened} was processed before it was reported"
+      }
+      :conflicting_changes(fact, happened) => {
+        "two changes to {fact} on {happened} disagree, and were reported on the same day"
+      }
     }
   }
 }

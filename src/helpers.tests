@@ -1,0 +1,17 @@
+// Short ways for tests to write dates and changes.
+import time { Date }
+import ./household { Change }
+import ./programs { Fact }
+
+// `text` is a month and a day of 2026, as in "03-15".
+pub fn day(text: Str) -> Date { Date.read("2026-{text}") else panic("that isn't a date") }
+
+pub fn earnings(value: Fact, happened: Str, reported: Str, processed: Str? = none) -> Change {
+  Change {
+    fact: "earnings",
+    value,
+    happened: day(happened),
+    reported: day(reported),
+    processed: processed.map(text => day(text)),
+  }
+}
