@@ -14,6 +14,8 @@ pub type Problem =
   | unknown_fact(name: Text)
   | processed_before_reported(fact: Text, happened: Date)
   | conflicting_changes(fact: Text, happened: Date)
+  | unknown_program(name: Text)
+  | missing_payment(program: Text, month: YearMonth)
 
 pub Problem is Shown {
   fn text(self) -> Text {
@@ -32,6 +34,8 @@ pub Problem is Shown {
       :conflicting_changes(fact, happened) => {
         "two changes to {fact} on {happened} disagree, and were reported on the same day"
       }
+      :unknown_program(name) => "there is no program named \"{name}\""
+      :missing_payment(program, month) => "{month} has no payment for {program}: write 0 for none"
     }
   }
 }

@@ -1,0 +1,78 @@
+// Compares each payment with its corrected award, and says who caused the difference.
+import json { Json }
+import time { Date, YearMonth }
+import ./household { BlameRules, History }
+import ./money { Amount, Money, excess }
+import ./problem { Problem }
+import ./programs { Rulebook }
+
+// What each program paid in each month. Only these months are reviewed.
+pub type Payments = Map<YearMonth, Map<Text, Amount>>
+
+// The day of the month whose facts set that month's awards. A shorter month uses its last day.
+pub type AssessmentDay = Int where 1 <= it <= 31
+
+// One program's payment in one month. The last two fields add up to `paid - due`, so they're
+// positive for an overpayment and negative for an underpayment.
+pub data Line {
+  month: YearMonth,
+  program: Text,
+  paid: Amount,
+  due: Amount,       // the award on the true facts
+  expected: Amount,  // the award without the changes that the household is blamed for
+  late_reporting: Money,
+  agency_delay: Money,
+}
+
+pub Line is Json
+
+pub fn Line.overpaid(self) -> Amount { excess(@paid, @due) }
+pub fn Line.underpaid(self) -> Amount { excess(@due, @paid) }
+pub fn Line.recoverable(self) -> Amount { excess(@late_reporting, 0) }
+pub fn Line.overpaid_by_agency(self) -> Amount { excess(@agency_delay, 0) }
+
+pub fn assessed_on(month: YearMonth, day: AssessmentDay) -> Date { month.first_day().with_day(day) }
+
+// Late reporting would have moved the payment from `due` to `expected`. It's blamed for as much of
+// that move as the real payment made, so the two causes never pull in opposite directions.
+fn caused_by_late_reporting(paid: Amount, due: Amount, expected: Amount) -> Money {
+  if paid >= due { excess(min(paid, expected), due) } else { -excess(due, max(paid, expected)) }
+}
+
+fn attribute(month: YearMonth, program: Str, paid: Amount, due: Amount, expected: Amount) -> Line {
+  late_reporting = caused_by_late_reporting(paid, due, expected)
+  agency_delay = paid - due - late_reporting
+  Line { month, program, paid, due, expected, late_reporting, agency_delay }
+}
+
+// Returns a line for each payment, by month and then in dependency order.
+pub fn recalculate(
+  rulebook: Rulebook,
+  history: History,
+  payments: Payments,
+  rules: BlameRules,
+  assessment_day: AssessmentDay,
+) -> List<Line> {
+  var lines = List<Line>()
+  for month in payments.keys().sorted() {
+    day = assessed_on(month, assessment_day)
+    due = rulebook.assess(history.true_facts(day), month).awards
+    expected = if history.changes.any(change => rules.blames_household(change, day)) {
+      rulebook.assess(history.agency_facts(day, rules), month).awards
+    } else {
+      due
+    }
+
+    for program, _ in payments[month] {
+      if not due.has(program) { fail Problem.unknown_program(program) }
+    }
+
+    for program, award in due {
+      // Taking a forgotten payment for 0 would pay that month's award a second time, as arrears.
+      paid = payments[month].get(program) else fail Problem.missing_payment(program, month)
+      lines.push(attribute(month, program, paid, award, expected[program]))
+    }
+  }
+
+  lines
+}
