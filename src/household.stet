@@ -42,6 +42,8 @@ pub type History {
 // The changes may be in any order. Of two to one fact on one day, the later report corrects the
 // earlier one.
 pub fn History.new(starting_facts: Facts, changes: [Change]) -> History {
+  claim if succeeds { is_permutation(result.changes, changes) }
+
   var values = Map<(Text, Date, Date), Fact>()
   for change in changes {
     Change { fact, value, happened, reported, processed } = change

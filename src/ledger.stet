@@ -1,7 +1,7 @@
 // Compares each payment with its corrected award, and says who caused the difference.
 import json { Json }
-import time { Date, YearMonth }
-import ./household { BlameRules, History }
+import time { Date, YearMonth, days_between }
+import ./household { BlameRules, Change, History }
 import ./money { Amount, Money, excess }
 import ./problem { Problem }
 import ./programs { Rulebook }
@@ -14,15 +14,25 @@ pub type AssessmentDay = Int where 1 <= it <= 31
 
 // One program's payment in one month. The last two fields add up to `paid - due`, so they're
 // positive for an overpayment and negative for an underpayment.
-pub data Line {
-  month: YearMonth,
-  program: Text,
-  paid: Amount,
-  due: Amount,       // the award on the true facts
-  expected: Amount,  // the award without the changes that the household is blamed for
-  late_reporting: Money,
-  agency_delay: Money,
+pub type Line {
+  pub readonly month: YearMonth,
+  pub readonly program: Text,
+  pub readonly paid: Amount,
+  pub readonly due: Amount,       // the award on the true facts
+  pub readonly expected: Amount,  // the award without the changes that the household is blamed for
+  pub readonly late_reporting: Money,
+  pub readonly agency_delay: Money,
 }
+  // The whole difference is assigned, and neither cause pulls against it.
+  claim @late_reporting + @agency_delay == @paid - @due
+  claim if @paid >= @due { @late_reporting >= 0 and @agency_delay >= 0 }
+  claim if @paid <= @due { @late_reporting <= 0 and @agency_delay <= 0 }
+
+  // The household is never blamed for more than its late reports changed the award by.
+  claim @late_reporting <= max(@expected - @due, 0)
+
+  // The agency isn't blamed if it paid what it should have on what it knew.
+  claim if @paid == @expected { @agency_delay == 0 }
 
 pub Line is Json
 
@@ -45,6 +55,14 @@ fn attribute(month: YearMonth, program: Str, paid: Amount, due: Amount, expected
   Line { month, program, paid, due, expected, late_reporting, agency_delay }
 }
 
+// The ways that a household is in the clear over a change, for an award that's set on `day`.
+pub spec fn is_excused(change: Change, rules: BlameRules, day: Date) -> Bool {
+  days_between(change.happened, change.reported) <= rules.report_within_days
+    or days_between(day, change.happened) > 0
+    or days_between(change.reported, day) >= rules.agency_grace_days
+    or (change.processed is some(processed) and days_between(processed, day) >= 0)
+}
+
 // Returns a line for each payment, by month and then in dependency order.
 pub fn recalculate(
   rulebook: Rulebook,
@@ -53,6 +71,13 @@ pub fn recalculate(
   rules: BlameRules,
   assessment_day: AssessmentDay,
 ) -> List<Line> {
+  claim if succeeds {
+    every line in result {
+      day = assessed_on(line.month, assessment_day)
+      if history.changes.all(change => is_excused(change, rules, day)) { line.late_reporting == 0 }
+    }
+  }
+
   var lines = List<Line>()
   for month in payments.keys().sorted() {
     day = assessed_on(month, assessment_day)
