@@ -89,7 +89,7 @@ pub fn recalculate(
     }
 
     for program, _ in payments[month] {
-      if not due.has(program) { fail Problem.unknown_program(program) }
+      if not rulebook.has_program(program) { fail Problem.unknown_program(program) }
     }
 
     for program, award in due {

@@ -11,6 +11,17 @@ pub fn excess(value: Money, floor: Amount) -> Amount {
   if value > floor { value - floor } else { 0 }
 }
 
+// Returns none if the total is too large to be money.
+pub fn total(amounts: [Amount]) -> Amount? {
+  claim if result is some(sum) { sum == amounts.sum() }
+
+  var so_far: Amount = 0
+  for amount in amounts { so_far = try so_far.checked_add(amount) }
+  so_far
+}
+
 expect excess(5.25, 2) == 3.25
 expect excess(2, 2) == 0
 expect excess(-1, 2) == 0
+expect total([1.50, 2]) == 3.50
+expect total([Money.units(Int.max_value()), 0.01]) is none

@@ -16,6 +16,8 @@ pub type Problem =
   | conflicting_changes(fact: Text, happened: Date)
   | unknown_program(name: Text)
   | missing_payment(program: Text, month: YearMonth)
+  | totals_too_large
+  | recovery_ends_before_it_starts
 
 pub Problem is Shown {
   fn text(self) -> Text {
@@ -36,6 +38,8 @@ pub Problem is Shown {
       }
       :unknown_program(name) => "there is no program named \"{name}\""
       :missing_payment(program, month) => "{month} has no payment for {program}: write 0 for none"
+      :totals_too_large => "the sums add up to more than can be counted"
+      :recovery_ends_before_it_starts => "recovery's last month is before its first"
     }
   }
 }

@@ -29,7 +29,7 @@ pub type Rulebook {
 
 // A household's facts in one month, and the awards that follow from them.
 pub type Assessment {
-  month: YearMonth,
+  pub readonly month: YearMonth,
   values: Map<Text, Fraction>,
   pub readonly awards: Map<Text, Amount> = Map(),
 }
@@ -71,6 +71,8 @@ fn dependency_order(rules: Map<Text, Rule>) -> List<Text> {
     :cycle(names) => fail Problem.circular_programs(names)
   }
 }
+
+pub fn Rulebook.has_program(self, name: Str) -> Bool { @awards.has(name) }
 
 // Reads a formula that may use any fact or award.
 pub fn Rulebook.compile(self, title: Str, text: Str) -> Rule {

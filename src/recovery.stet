@@ -1,0 +1,154 @@
+// Schedules the recovery of debts, month by month, from income above the protected minimum.
+import json { Json }
+import time { YearMonth }
+import ./household { History }
+import ./ledger { AssessmentDay, assessed_on }
+import ./money { Amount, Money, excess }
+import ./problem { Problem }
+import ./programs { Assessment, Rule, Rulebook }
+import ./transfers { Debts, Funds, Route, Transfer, balance, collect, repaid_to, taken_from }
+
+// Each Text is a formula for a monthly sum, which may use any fact or award.
+pub data Terms {
+  first_month: YearMonth,
+  last_month: YearMonth,
+  protected_minimum: Text,
+  other_income: Text,               // what the household has to live on besides its awards
+  max_deductions: Map<Text, Text>,  // by program. Nothing is deducted from one that's left out.
+  max_direct_payment: Text = "0",
+}
+
+pub Terms is Json
+
+// One month of the schedule.
+pub type Installment {
+  pub readonly month: YearMonth,
+  pub readonly awards: Map<Text, Amount>,
+  pub readonly other_income: Money,
+  pub readonly protected_minimum: Amount,
+  pub readonly deductions: List<Transfer>,
+}
+  claim @other_income + @awards.values().sum() - @deductions.sum(deduction => deduction.amount)
+    >= @protected_minimum
+
+pub Installment is Json
+
+// The formulas of the Terms, once they've been checked.
+type Limits {
+  protected_minimum: Rule,
+  other_income: Rule,
+  max_deductions: Map<Text, Rule>,
+  max_direct_payment: Rule,
+}
+
+fn Limits.new(terms: Terms, rulebook: Rulebook) -> Limits {
+  var max_deductions = Map<Text, Rule>()
+  for program, text in terms.max_deductions {
+    if not rulebook.has_program(program) { fail Problem.unknown_program(program) }
+    max_deductions[program] = rulebook.compile("the largest deduction from {program}", text)
+  }
+
+  Limits {
+    protected_minimum: rulebook.compile("the protected minimum", terms.protected_minimum),
+    other_income: rulebook.compile("the other income", terms.other_income),
+    max_deductions,
+    max_direct_payment: rulebook.compile("the largest direct payment", terms.max_direct_payment),
+  }
+}
+
+// Returns the most that each source may give this month.
+fn Limits.funds(self, assessment: Assessment) -> Funds {
+  claim if succeeds {
+    every program: Text {
+      balance(result, :program(program)) <= balance(assessment.awards, program)
+    }
+  }
+
+  var funds = Funds()
+  funds[:direct] = excess(assessment.evaluate(@max_direct_payment, :floor), 0)
+  for program, rule in @max_deductions {
+    limit = excess(assessment.evaluate(rule, :floor), 0)
+    funds[:program(program)] = min(limit, assessment.awards[program])
+  }
+
+  funds
+}
+
+// Returns none if nothing can be recovered this month.
+fn next_installment(
+  limits: Limits,
+  assessment: Assessment,
+  routes: [Route],
+  edit debts: Debts,
+) -> Installment? {
+  // Every fraction of a cent is rounded in the household's favor.
+  protected_minimum = excess(assessment.evaluate(limits.protected_minimum, :ceiling), 0)
+  other_income = assessment.evaluate(limits.other_income, :floor)
+  awarded = money.total(assessment.awards.values()) else fail Problem.totals_too_large
+  income = other_income.checked_add(awarded) else fail Problem.totals_too_large
+
+  var funds = limits.funds(assessment)
+  deductions = collect(routes, edit funds, edit debts, limit: excess(income, protected_minimum))
+  if deductions.is_empty() { return none }
+
+  Installment {
+    month: assessment.month,
+    awards: assessment.awards,
+    other_income,
+    protected_minimum,
+    deductions,
+  }
+}
+
+// This is in cents.
+pub spec fn scheduled_for(installments: [Installment], program: Text) -> Int {
+  installments.sum(installment => repaid_to(installment.deductions, program))
+}
+
+// Recovers what it can of `debts` within the terms, and leaves the rest there. Each month's awards
+// are worked out afresh, so a change that's known in advance is allowed for.
+pub fn schedule(
+  terms: Terms,
+  rulebook: Rulebook,
+  history: History,
+  assessment_day: AssessmentDay,
+  routes: [Route],
+  edit debts: Debts,
+) -> List<Installment> {
+  claim if succeeds {
+    every program: Text {
+      balance(debts, program).units + scheduled_for(result, program)
+        == balance(old debts, program).units
+    }
+  }
+
+  claim if succeeds {
+    every installment in result {
+      every deduction in installment.deductions {
+        routes.has(Route { from: deduction.from, to: deduction.to })
+      }
+    }
+  }
+
+  claim if succeeds {
+    every installment in result {
+      every program: Text {
+        taken_from(installment.deductions, :program(program))
+          <= balance(installment.awards, program).units
+      }
+    }
+  }
+
+  if terms.last_month < terms.first_month { fail Problem.recovery_ends_before_it_starts }
+  limits = Limits.new(terms, rulebook)
+  var installments = List<Installment>()
+  for month in terms.first_month.through(terms.last_month) {
+    if debts.all((_, owed) => owed == 0) { break }
+    assessment = rulebook.assess(history.true_facts(assessed_on(month, assessment_day)), month)
+    if next_installment(limits, assessment, routes, edit debts) is some(installment) {
+      installments.push(installment)
+    }
+  }
+
+  installments
+}
