@@ -18,6 +18,7 @@ pub type Problem =
   | missing_payment(program: Text, month: YearMonth)
   | totals_too_large
   | recovery_ends_before_it_starts
+  | recovery_in_paid_month(month: YearMonth)
 
 pub Problem is Shown {
   fn text(self) -> Text {
@@ -40,6 +41,7 @@ pub Problem is Shown {
       :missing_payment(program, month) => "{month} has no payment for {program}: write 0 for none"
       :totals_too_large => "the sums add up to more than can be counted"
       :recovery_ends_before_it_starts => "recovery's last month is before its first"
+      :recovery_in_paid_month(month) => "recovery has to start after {month}, which has been paid"
     }
   }
 }
