@@ -1,12 +1,13 @@
 // The library's entry point: `review` takes a Case and returns a Review.
 import json { Json }
+import time
 import ./household { BlameRules, Change, History }
 import ./ledger { AssessmentDay, Line, Payments }
-import ./money { Amount }
+import ./money { Amount, Money }
 import ./problem { Problem }
 import ./programs { Facts, Program, Rulebook }
-import ./recovery { Installment, Terms }
-import ./transfers { Debts, Funds, Sharing, Transfer, balance }
+import ./recovery { Installment, Terms, scheduled_for }
+import ./transfers { Debts, Funds, Sharing, Transfer, balance, is_permitted, repaid_to, taken_from }
 
 // All that a caseworker supplies.
 pub data Case {
@@ -49,7 +50,77 @@ pub data Waived {
 pub Case is Json
 pub Review is Json
 
+// Adds up `amount_of` over one program's lines, in cents.
+spec fn sum_for(lines: [Line], program: Text, amount_of: fn(Line) -> Money) -> Int {
+  lines.sum(line => if line.program == program { amount_of(line).units } else { 0 })
+}
+
+// All that's taken back for one program, in cents.
+spec fn recovered(outcome: Review, program: Text) -> Int {
+  repaid_to(outcome.offsets, program) + scheduled_for(outcome.schedule, program)
+}
+
+// Every overpaid cent is offset, scheduled or waived, and all of the agency's part is waived.
+spec fn settles_overpayments(outcome: Review, account: Account) -> Bool {
+  Account { program, overpaid, offset, scheduled, waived, .. } = account
+  overpaid.units == sum_for(outcome.lines, program, line => max(line.paid - line.due, 0))
+    and waived.agency_delay.units
+      == sum_for(outcome.lines, program, line => max(line.agency_delay, 0))
+    and offset.units == repaid_to(outcome.offsets, program)
+    and scheduled.units == scheduled_for(outcome.schedule, program)
+    and overpaid
+      == offset + scheduled + waived.agency_delay + waived.small_balance + waived.unrecoverable
+}
+
+// Every underpaid cent is payable, or is in one of the offsets.
+spec fn settles_arrears(outcome: Review, account: Account) -> Bool {
+  Account { program, arrears, arrears_withheld, arrears_payable, .. } = account
+  arrears.units == sum_for(outcome.lines, program, line => max(line.due - line.paid, 0))
+    and arrears_withheld.units == taken_from(outcome.offsets, :program(program))
+    and arrears == arrears_withheld + arrears_payable
+}
+
 pub fn review(case: Case) -> Review fails Problem {
+  claim if succeeds {
+    result.accounts.map(account => account.program) == case.programs.map(program => program.name)
+  }
+
+  claim if succeeds {
+    every account in result.accounts { settles_overpayments(result, account) }
+  }
+
+  claim if succeeds {
+    every account in result.accounts { settles_arrears(result, account) }
+  }
+
+  // Only what's blamed on late reporting is recovered.
+  claim if succeeds {
+    every program: Text {
+      recovered(result, program)
+        <= sum_for(result.lines, program, line => max(line.late_reporting, 0))
+    }
+  }
+
+  // A household that reported everything in time pays nothing back.
+  claim if succeeds and case.changes.all(change => {
+    time.days_between(change.happened, change.reported) <= case.blame.report_within_days
+  }) {
+    every program: Text { recovered(result, program) == 0 }
+  }
+
+  // Money crosses between programs only where the case allows it.
+  claim if succeeds {
+    every offset in result.offsets { is_permitted(case.sharing, offset.from, offset.to) }
+  }
+
+  claim if succeeds {
+    every installment in result.schedule {
+      every deduction in installment.deductions {
+        is_permitted(case.sharing, deduction.from, deduction.to)
+      }
+    }
+  }
+
   rulebook = Rulebook.new(case.programs, case.facts)
   history = History.new(case.facts, case.changes)
   names = case.programs.map(program => program.name)
@@ -61,6 +132,29 @@ pub fn review(case: Case) -> Review fails Problem {
   blamed_on_agency = total_by_program(lines, line => line.overpaid_by_agency())
   recoverable = total_by_program(lines, line => line.recoverable())
   arrears = total_by_program(lines, line => line.underpaid())
+
+  prove every program: Text {
+    balance(overpaid, program) == balance(blamed_on_agency, program) + balance(recoverable, program)
+  }
+
+  prove every program: Text {
+    balance(overpaid, program).units
+      == sum_for(lines, program, line => max(line.paid - line.due, 0))
+  }
+
+  prove every program: Text {
+    balance(blamed_on_agency, program).units
+      == sum_for(lines, program, line => max(line.agency_delay, 0))
+  }
+
+  prove every program: Text {
+    balance(recoverable, program).units
+      == sum_for(lines, program, line => max(line.late_reporting, 0))
+  }
+
+  prove every program: Text {
+    balance(arrears, program).units == sum_for(lines, program, line => max(line.due - line.paid, 0))
+  }
 
   var payable = as_funds(arrears), after_offsets = recoverable
   all_arrears = money.total(arrears.values()) else fail Problem.totals_too_large
@@ -106,7 +200,13 @@ fn check_terms(case: Case, rulebook: Rulebook) {
   }
 }
 
-fn total_by_program(lines: [Line], amount_of: fn(Line) -> Amount) -> Map<Text, Amount> {
+fn total_by_program(lines: [Line], amount_of: pure fn(Line) -> Amount) -> Map<Text, Amount> {
+  claim if succeeds {
+    every program: Text {
+      balance(result, program).units == sum_for(lines, program, line => amount_of(line))
+    }
+  }
+
   var totals = Map<Text, Amount>()
   for line in lines {
     totals[line.program] =
@@ -117,6 +217,10 @@ fn total_by_program(lines: [Line], amount_of: fn(Line) -> Amount) -> Map<Text, A
 }
 
 fn as_funds(arrears: Map<Text, Amount>) -> Funds {
+  claim every program: Text {
+    balance(result, :program(program)) == balance(arrears, program)
+  }
+
   var funds = Funds()
   for program, amount in arrears { funds[:program(program)] = amount }
   funds
