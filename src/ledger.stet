@@ -63,6 +63,35 @@ pub spec fn is_excused(change: Change, rules: BlameRules, day: Date) -> Bool {
     or (change.processed is some(processed) and days_between(processed, day) >= 0)
 }
 
+pub spec fn blames_fairly(
+  line: Line,
+  changes: [Change],
+  rules: BlameRules,
+  assessment_day: AssessmentDay,
+) -> Bool {
+  day = assessed_on(line.month, assessment_day)
+  if changes.all(change => is_excused(change, rules, day)) {
+    line.late_reporting == 0
+  } else {
+    true
+  }
+}
+
+spec fn is_as_paid(line: Line, payments: Payments) -> Bool {
+  payments.get(line.month) is some(paid) and paid.get(line.program) == line.paid
+}
+
+spec fn has_line(lines: [Line], month: YearMonth, program: Text) -> Bool {
+  any line in lines { line.month == month and line.program == program }
+}
+
+// Each line has what was really paid, and each payment has a line.
+pub spec fn covers(lines: [Line], payments: Payments) -> Bool {
+  lines.all(line => is_as_paid(line, payments)) and every month, paid in payments {
+    every program, _ in paid { has_line(lines, month, program) }
+  }
+}
+
 // Returns a line for each payment, by month and then in dependency order.
 pub fn recalculate(
   rulebook: Rulebook,
@@ -71,15 +100,21 @@ pub fn recalculate(
   rules: BlameRules,
   assessment_day: AssessmentDay,
 ) -> List<Line> {
+  claim if succeeds { covers(result, payments) }
   claim if succeeds {
-    every line in result {
-      day = assessed_on(line.month, assessment_day)
-      if history.changes.all(change => is_excused(change, rules, day)) { line.late_reporting == 0 }
-    }
+    every line in result { blames_fairly(line, history.changes, rules, assessment_day) }
   }
 
   var lines = List<Line>()
-  for month in payments.keys().sorted() {
+  months = payments.keys().sorted()
+  for at, month in months {
+    invariant every line in lines { is_as_paid(line, payments) }
+    invariant every done in months[..at] {
+      every program, _ in payments[done] { has_line(lines, done, program) }
+    }
+
+    invariant every line in lines { blames_fairly(line, history.changes, rules, assessment_day) }
+
     day = assessed_on(month, assessment_day)
     due = rulebook.assess(history.true_facts(day), month).awards
     expected = if history.changes.any(change => rules.blames_household(change, day)) {
@@ -88,16 +123,40 @@ pub fn recalculate(
       due
     }
 
-    for program, _ in payments[month] {
-      if not rulebook.has_program(program) { fail Problem.unknown_program(program) }
-    }
-
-    for program, award in due {
-      // Taking a forgotten payment for 0 would pay that month's award a second time, as arrears.
-      paid = payments[month].get(program) else fail Problem.missing_payment(program, month)
-      lines.push(attribute(month, program, paid, award, expected[program]))
-    }
+    lines.append(compare_month(month, payments[month], due, expected))
   }
 
   lines
+}
+
+// Each Map is by program.
+fn compare_month(
+  month: YearMonth,
+  paid: Map<Text, Amount>,
+  due: Map<Text, Amount>,
+  expected: Map<Text, Amount>,
+) -> List<Line> {
+  claim if succeeds {
+    every line in result { line.month == month and paid.get(line.program) == line.paid }
+  }
+
+  claim if succeeds {
+    every program, _ in paid { has_line(result, month, program) }
+  }
+
+  claim if succeeds and identical(expected, due) {
+    every line in result { line.late_reporting == 0 }
+  }
+
+  for program, _ in paid {
+    if not due.has(program) { fail Problem.unknown_program(program) }
+  }
+
+  // Taking a forgotten payment for 0 would pay that month's award a second time, as arrears.
+  for program, _ in due {
+    if not paid.has(program) { fail Problem.missing_payment(program, month) }
+  }
+
+  due.keys()
+    .map(program => attribute(month, program, paid[program], due[program], expected[program]))
 }

@@ -81,6 +81,7 @@ spec fn settles_arrears(outcome: Review, account: Account) -> Bool {
 }
 
 pub fn review(case: Case) -> Review fails Problem {
+  claim if succeeds { ledger.covers(result.lines, case.payments) }
   claim if succeeds {
     result.accounts.map(account => account.program) == case.programs.map(program => program.name)
   }
