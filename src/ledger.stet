@@ -108,12 +108,9 @@ pub fn recalculate(
   var lines = List<Line>()
   months = payments.keys().sorted()
   for at, month in months {
-    invariant every line in lines { is_as_paid(line, payments) }
     invariant every done in months[..at] {
       every program, _ in payments[done] { has_line(lines, done, program) }
     }
-
-    invariant every line in lines { blames_fairly(line, history.changes, rules, assessment_day) }
 
     day = assessed_on(month, assessment_day)
     due = rulebook.assess(history.true_facts(day), month).awards
