@@ -31,6 +31,7 @@ data World {
   sharing: List<(Benefit, Benefit)>,
   waive_up_to: [Wait; 3],
   minimum: Level,
+  spare: Wait?,  // if given, the minimum is this far below the income, so that it often binds
   direct: Wait,
 }
 
@@ -85,7 +86,8 @@ fn World.case(self) -> Case {
     recovery: Terms {
       first_month: month_of(6),
       last_month: month_of(9),
-      protected_minimum: "{100 * @minimum}",
+      protected_minimum: @spare.map(spare => "earnings + cash + food + housing - {spare}")
+        else "{100 * @minimum}",
       other_income: "earnings",
       max_deductions: Map.of(Benefit.all, each => (Text(each.name), "{each.name} / 7")),
       max_direct_payment: "{@direct}",
@@ -166,7 +168,8 @@ fn World.story(self) -> List<Text> {
     awards = @awards(@day_in(month), _ => true)
     income = 100 * @fact(:earnings, @day_in(month), _ => true) + awards.sum()
     funds = [awards[0] / 7, awards[1] / 7, awards[2] / 7, 100 * @direct]
-    _ = @repay(funds, edit owed, income - 10_000 * @minimum, "{month_of(month)}", edit story)
+    room = if @spare is some(spare) { 100 * spare } else { income - 10_000 * @minimum }
+    _ = @repay(funds, edit owed, room, "{month_of(month)}", edit story)
   }
 
   for at in 0..3 {
