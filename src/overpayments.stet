@@ -134,6 +134,7 @@ pub fn review(case: Case) -> Review fails Problem {
   recoverable = total_by_program(lines, line => line.recoverable())
   arrears = total_by_program(lines, line => line.underpaid())
 
+  // These steps restate the four totals in the terms that the claims use.
   prove every program: Text {
     balance(overpaid, program) == balance(blamed_on_agency, program) + balance(recoverable, program)
   }
