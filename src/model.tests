@@ -8,146 +8,233 @@ import ./programs { Fact, Program }
 import ./recovery { Terms }
 import ./transfers { Sharing, Transfer }
 
-type Benefit = cash | food | housing
 type Circumstance = earnings | rent
 
-// Days are counted from 2026-01-01, and the ranges are small so that things often coincide.
-type Day = Int where -20 <= it <= 260
-type Wait = Int where 0 <= it <= 90
-type Level = Int where 0 <= it <= 15  // in hundreds
-type Cents = Int where 0 <= it <= 90_000
-type DayOfMonth = Int where 1 <= it <= 28
+// Months and days are counted from 2027-12-01, so payments cross a new year and a leap day, and
+// recovery can reach a short February. The ranges are small so that things often coincide.
+const month_lengths = [31, 31, 29, 31, 30, 31, 30, 31, 31, 30, 31, 30, 31, 31, 28, 31, 30]
 
-data Event { what: Circumstance, level: Level, happened: Day, to_report: Wait, to_process: Wait? }
+type Month = Int where 0 <= it <= 16
+type PaidMonth = Int where 0 <= it <= 8
+type Pause = Int where 0 <= it <= 2
+type Term = Int where 1 <= it <= 6
+type DayOfMonth = Int where 1 <= it <= 31
+type Shift = Int where -20 <= it <= 20
+type Wait = Int where 0 <= it <= 90
+type Notice = Int where -40 <= it <= 90  // negative if a change is reported before it happens
+type Level = Int where 0 <= it <= 15     // in hundreds
+type Cents = Int where 0 <= it <= 90_000
+type Twelfths = Int where -3 <= it <= 6
+type Percent = Int where 0 <= it <= 50
+
+// These aren't in alphabetical order, so sorting by name can't pass for dependency order.
+const names: List<Text> = ["food", "cash", "housing", "care", "fuel"]
+
+type Pick = Int where 0 <= it <= 4  // one of the benefits, wrapping around if there are fewer
+
+data Benefit {
+  place: Pick,  // the case lists its programs in order of this
+  base: Level,
+  pays_rent: Bool,
+  taper: Percent,         // of earnings
+  counts: [Twelfths; 4],  // how much of each earlier benefit it counts as income
+  waive_up_to: Wait?,
+  max_deduction: Level?,  // in sevenths of the award, so it can be more than all of it
+}
+
+data Event {
+  what: Circumstance,
+  level: Level,
+  month: Month,
+  shift: Shift,  // days from that month's assessment, so that many fall on it or next to it
+  to_report: Notice,
+  to_process: Wait?,
+}
+
+// A payment that isn't wrong follows the changes that have been processed.
+data Payday { month: PaidMonth, wrong_payments: [Cents?; 5] }
 
 data World {
+  benefits: [Benefit; 5],
+  unused_benefits: Pick,
   earnings: Level,
   rent: Level,
   events: List<Event>,
   report_within: Wait,
   grace: Wait,
   assessment_day: DayOfMonth,
-  wrong_payments: [[Cents?; 3]; 6],  // January to June. The others follow the processed changes.
-  sharing: List<(Benefit, Benefit)>,
-  waive_up_to: [Wait; 3],
+  paydays: List<Payday>,  // in any order. Only the first for a month counts.
+  sharing: List<(Pick, Pick)>,
+  pause: Pause,  // months between the last payment and recovery
+  term: Term,
   minimum: Level,
   spare: Wait?,  // if given, the minimum is this far below the income, so that it often binds
   direct: Wait,
 }
 
-const month_starts = [0, 31, 59, 90, 120, 151, 181, 212, 243, 273]
-const pocket = 3  // the source that comes after the three benefits
+const pocket = 5  // the source that comes after the benefits
 
-fn Event.reported(self) -> Int { @happened + @to_report }
+fn World.size(self) -> Int { 5 - @unused_benefits }
 
-fn Event.is_processed(self, day: Int) -> Bool {
-  @to_process is some(wait) and @reported() + wait <= day
+fn World.listed(self) -> List<Int> {
+  List.filled_by(@size(), at => Int(at)).sorted_by(at => @benefits[at].place)
 }
 
-fn World.day_in(self, month: Int) -> Int { month_starts[month] + @assessment_day - 1 }
+fn World.shared(self) -> List<(Int, Int)> {
+  @sharing.map(((from, to)) => (from % @size(), to % @size()))
+}
+
+fn World.payday(self, month: Int) -> Payday? { @paydays.first_where(each => each.month == month) }
+
+fn World.first_recovery(self) -> Int {
+  (@paydays.map(payday => Int(payday.month)).max() else 0) + 1 + @pause
+}
+
+fn World.day_in(self, month: Int) -> Int {
+  month_lengths[..month].sum() + min(@assessment_day, month_lengths[month]) - 1
+}
+
+fn World.happened(self, event: Event) -> Int { @day_in(event.month) + event.shift }
+fn World.reported(self, event: Event) -> Int { @happened(event) + event.to_report }
+
+fn World.is_processed(self, event: Event, day: Int) -> Bool {
+  event.to_process is some(wait) and @reported(event) + wait <= day
+}
 
 fn World.fact(self, what: Circumstance, day: Int, counts: fn(Event) -> Bool) -> Int {
-  events = @events.filter(event => event.what == what and event.happened <= day and counts(event))
-  latest = events.max_by(event => (event.happened, event.to_report))
+  events = @events.filter(event => event.what == what and @happened(event) <= day and counts(event))
+  latest = events.max_by(event => (@happened(event), event.to_report))
   100 * (latest?.level else (if what == :earnings { @earnings } else { @rent }))
 }
 
-// These are the formulas in `case`, in cents, with halves rounded up.
-fn World.awards(self, day: Int, counts: fn(Event) -> Bool) -> [Int; 3] {
-  (earnings, rent) = (100 * @fact(:earnings, day, counts), 100 * @fact(:rent, day, counts))
-  cash = max(0, 60_000 - earnings / 2)
-  food = max(0, (3 * 30_000 - cash + 1) / 3)
-  housing = max(0, (4 * rent - earnings - cash - food + 2) / 4)
-  [cash, food, housing]
+fn World.formula(self, at: Int) -> Text {
+  Benefit { base, pays_rent, taper, counts, .. } = @benefits[at]
+  var formula = "{100 * base} - {taper}% * earnings"
+  if pays_rent { formula.add(" + rent") }
+  for earlier in 0..at {
+    if counts[earlier] != 0 {
+      formula.add(" - ({counts[earlier]} * {names[earlier]}) / 12")
+    }
+  }
+
+  formula
 }
 
-fn World.paid(self, month: Int, benefit: Int) -> Int {
-  day = @day_in(month)
-  @wrong_payments[month][benefit] else @awards(day, event => event.is_processed(day))[benefit]
+// These are the formulas above, in cents, with halves rounded up.
+fn World.awards(self, day: Int, counts: fn(Event) -> Bool) -> List<Int> {
+  (earnings, rent) = (@fact(:earnings, day, counts), @fact(:rent, day, counts))
+  var awards = List<Int>()
+  for benefit in @benefits[..@size()] {
+    var twelfths = 12 * (10_000 * benefit.base - benefit.taper * earnings)
+    if benefit.pays_rent { twelfths += 1200 * rent }
+    for earlier, award in awards { twelfths -= benefit.counts[earlier] * award }
+    awards.push(max(0, (twelfths + 6) / 12))
+  }
+
+  awards
+}
+
+fn World.paid(self, payday: Payday, at: Int) -> Int {
+  day = @day_in(payday.month)
+  payday.wrong_payments[at] else @awards(day, event => @is_processed(event, day))[at]
 }
 
 fn date(day: Int) -> Date {
-  Date { year: 2026, month: 1, day: 1 }.plus_days(day) else panic("that's near 2026")
+  Date { year: 2027, month: 12, day: 1 }.plus_days(day) else panic("that's near 2028")
 }
 
-fn month_of(index: Int) -> YearMonth { YearMonth { year: 2026, month: index + 1 } }
+fn month_of(index: Int) -> YearMonth {
+  YearMonth { year: 2027 + (index + 11) / 12, month: (index + 11) % 12 + 1 }
+}
 
 fn World.case(self) -> Case {
+  var waive_up_to = Map<Text, Amount>(), max_deductions = Map<Text, Text>()
+  for at, benefit in @benefits[..@size()] {
+    if benefit.waive_up_to is some(sum) { waive_up_to[names[at]] = Amount(sum) }
+    if benefit.max_deduction is some(share) {
+      max_deductions[names[at]] = "{share} * {names[at]} / 7"
+    }
+  }
+
+  income = "earnings + {names[..@size()].join(" + ")}"
   Case {
-    programs: [
-      Program { name: "cash", award: "600 - 50% * earnings" },
-      Program { name: "food", award: "300 - cash / 3" },
-      Program { name: "housing", award: "rent - 25% * (earnings + cash + food)" },
-    ],
+    programs: @listed().map(at => Program { name: names[at], award: @formula(at) }),
     assessment_day: @assessment_day,
     blame: BlameRules { report_within_days: @report_within, agency_grace_days: @grace },
-    sharing: @sharing.map(((from, to)) => Sharing { from: from.name, to: to.name }),
-    waive_up_to: Map.of(Benefit.all, each => (Text(each.name), Amount(@waive_up_to[Int(each)]))),
+    sharing: @shared().map(((from, to)) => Sharing { from: names[from], to: names[to] }),
+    waive_up_to,
     recovery: Terms {
-      first_month: month_of(6),
-      last_month: month_of(9),
-      protected_minimum: @spare.map(spare => "earnings + cash + food + housing - {spare}")
-        else "{100 * @minimum}",
+      first_month: month_of(@first_recovery()),
+      last_month: month_of(@first_recovery() + @term - 1),
+      protected_minimum: @spare.map(spare => "{income} - {spare}") else "{100 * @minimum}",
       other_income: "earnings",
-      max_deductions: Map.of(Benefit.all, each => (Text(each.name), "{each.name} / 7")),
+      max_deductions,
       max_direct_payment: "{@direct}",
     },
     facts: Map.of_pairs([("earnings", Fact(100 * @earnings)), ("rent", Fact(100 * @rent))]),
     changes: @events.map(event => Change {
       fact: event.what.name,
       value: Fact(100 * event.level),
-      happened: date(event.happened),
-      reported: date(event.reported()),
-      processed: event.to_process.map(wait => date(event.reported() + wait)),
+      happened: date(@happened(event)),
+      reported: date(@reported(event)),
+      processed: event.to_process.map(wait => date(@reported(event) + wait)),
     }),
-    payments: Map.of([0, 1, 2, 3, 4, 5], month => (month_of(month), @payments_in(month))),
+    payments: @payments(),
   }
 }
 
-fn World.payments_in(self, month: Int) -> Map<Text, Amount> {
-  Map.of(Benefit.all, each => (Text(each.name), Money.units(@paid(month, Int(each)))))
+fn World.payments(self) -> Map<YearMonth, Map<Text, Amount>> {
+  var payments = Map<YearMonth, Map<Text, Amount>>()
+  for payday in @paydays {
+    if payments.has(month_of(payday.month)) { continue }
+    payments[month_of(payday.month)] =
+      Map.of(@listed(), at => (names[at], Money.units(@paid(payday, at))))
+  }
+
+  payments
 }
 
 // Takes from `funds` for `owed`, and describes each transfer in `story`.
 fn World.repay(
   self,
-  take funds: [Int; 4],
-  edit owed: [Int; 3],
+  take funds: [Int; 6],
+  edit owed: [Int; 5],
   room: Int,
   when: Str,
   edit story: List<Text>,
-) -> [Int; 4] {
-  var routes: List<(Int, Int)> = [(0, 0), (1, 1), (2, 2)], taken = 0
-  for (from, to) in @sharing { routes.push((Int(from), Int(to))) }
-  for to in 0..3 { routes.push((pocket, to)) }
+) -> [Int; 6] {
+  routes = @listed().map(at => (at, at)) + @shared() + @listed().map(at => (pocket, at))
+  var taken = 0
   for (from, to) in routes {
     cents = min(room - taken, min(funds[from], owed[to]))
     if cents <= 0 { continue }
     funds[from] -= cents
     owed[to] -= cents
     taken += cents
-    source = if from == pocket { "direct" } else { Benefit.all[from].name }
-    story.push("{when} {source} {Benefit.all[to].name} {cents}")
+    source = if from == pocket { "direct" } else { names[from] }
+    story.push("{when} {source} {names[to]} {cents}")
   }
 
   funds
 }
 
 fn World.story(self) -> List<Text> {
-  var story = List<Text>(), owed = [0; 3], agency = [0; 3], arrears = [0; 4]
-  for month in 0..6 {
+  var story = List<Text>(), owed = [0; 5], agency = [0; 5], arrears = [0; 6]
+  for month in 0..@first_recovery() {
+    payday = @payday(month) else continue
     day = @day_in(month)
     due = @awards(day, _ => true)
     expected = @awards(day, event => {
       event.to_report <= @report_within
-        or event.reported() + @grace <= day
-        or event.is_processed(day)
+        or @reported(event) + @grace <= day
+        or @is_processed(event, day)
     })
 
-    for at, benefit in Benefit.all {
-      difference = @paid(month, at) - due[at]
+    for at in 0..@size() {
+      difference = @paid(payday, at) - due[at]
       late = (expected[at] - due[at]).clamp(min(difference, 0), max(difference, 0))
-      story.push("{month_of(month)} {benefit.name} {due[at]} {late} {difference - late}")
+      causes = "{late} {difference - late}"
+      story.push("{month_of(month)} {names[at]} {due[at]} {expected[at]} {causes}")
       if difference < 0 {
         arrears[at] -= difference
         continue
@@ -158,25 +245,41 @@ fn World.story(self) -> List<Text> {
     }
   }
 
+  story.sort()  // More than one order of a month's lines is right, so `is_in_order` judges that.
+
   payable = @repay(arrears, edit owed, Int.max_value(), "offset", edit story)
-  var small = [0; 3]
-  for at in 0..3 {
-    if owed[at] <= 100 * @waive_up_to[at] { small[at] = replace(edit owed[at], 0) }
+  var small = [0; 5]
+  for at, benefit in @benefits {
+    if owed[at] <= 100 * (benefit.waive_up_to else 0) { small[at] = replace(edit owed[at], 0) }
   }
 
-  for month in 6..10 {
-    awards = @awards(@day_in(month), _ => true)
-    income = 100 * @fact(:earnings, @day_in(month), _ => true) + awards.sum()
-    funds = [awards[0] / 7, awards[1] / 7, awards[2] / 7, 100 * @direct]
-    room = if @spare is some(spare) { 100 * spare } else { income - 10_000 * @minimum }
-    _ = @repay(funds, edit owed, room, "{month_of(month)}", edit story)
+  for month in @first_recovery()..@first_recovery() + @term {
+    @recover(month, edit owed, edit story)
   }
 
-  for at in 0..3 {
-    story.push("{agency[at]} {small[at]} {owed[at]} {payable[at]}")
+  for at in @listed() {
+    story.push("{names[at]} {agency[at]} {small[at]} {owed[at]} {payable[at]}")
   }
 
   story
+}
+
+fn World.recover(self, month: Int, edit owed: [Int; 5], edit story: List<Text>) {
+  awards = @awards(@day_in(month), _ => true)
+  income = 100 * @fact(:earnings, @day_in(month), _ => true) + awards.sum()
+  minimum = if @spare is some(spare) { max(0, income - 100 * spare) } else { 10_000 * @minimum }
+
+  var funds = [0; 6]
+  funds[pocket] = 100 * @direct
+  for at, award in awards {
+    funds[at] = min(award, (@benefits[at].max_deduction else 0) * award / 7)
+  }
+
+  owed_before = owed.sum()
+  _ = @repay(funds, edit owed, income - minimum, "{month_of(month)}", edit story)
+  if owed.sum() < owed_before {
+    story.push("{month_of(month)} has {income}, keeps {minimum}")
+  }
 }
 
 fn describe(when: Str, transfer: Transfer) -> Text {
@@ -187,32 +290,58 @@ fn describe(when: Str, transfer: Transfer) -> Text {
 fn story_of(outcome: Review) -> List<Text> {
   var story = outcome.lines.map(line => {
     causes = "{line.late_reporting.units} {line.agency_delay.units}"
-    "{line.month} {line.program} {line.due.units} {causes}"
+    "{line.month} {line.program} {line.due.units} {line.expected.units} {causes}"
   })
 
+  story.sort()
   for offset in outcome.offsets { story.push(describe("offset", offset)) }
   for installment in outcome.schedule {
     for each in installment.deductions { story.push(describe("{installment.month}", each)) }
+    income = installment.other_income + installment.awards.values().sum()
+    minimum = installment.protected_minimum
+    story.push("{installment.month} has {income.units}, keeps {minimum.units}")
   }
 
   for account in outcome.accounts {
     waived = account.waived
     reasons =
       "{waived.agency_delay.units} {waived.small_balance.units} {waived.unrecoverable.units}"
-    story.push("{reasons} {account.arrears_payable.units}")
+    story.push("{account.program} {reasons} {account.arrears_payable.units}")
   }
 
   story
 }
 
-test "a review matches the model" (world: World) {
-  has_conflict = world.events.any(a => world.events.any(b => {
-    (a.what, a.happened, a.to_report) == (b.what, b.happened, b.to_report) and a.level != b.level
-  }))
+fn World.counts_as_income(self, program: Text, other: Text) -> Bool {
+  names.find(program) is some(at)
+    and names[..at].find(other) is some(earlier)
+    and @benefits[at].counts[earlier] != 0
+}
 
-  if has_conflict {
-    expect review(world.case()) fails :conflicting_changes(_, _)
-  } else {
-    expect story_of(review(world.case())) == world.story()
+// Lines are by month, and within one, no program comes before another that it counts as income.
+fn World.is_in_order(self, outcome: Review) -> Bool {
+  every at, line in outcome.lines {
+    outcome.lines[at..].all(later => {
+      line.month < later.month
+        or (line.month == later.month and not @counts_as_income(line.program, later.program))
+    })
   }
+}
+
+fn World.has_conflict(self) -> Bool {
+  @events.any(a => @events.any(b => {
+    (a.what, @happened(a), a.to_report) == (b.what, @happened(b), b.to_report)
+      and a.level != b.level
+  }))
+}
+
+test "a review matches the model" (world: World) {
+  if world.has_conflict() {
+    expect review(world.case()) fails :conflicting_changes(_, _)
+    return
+  }
+
+  outcome = review(world.case())
+  expect story_of(outcome) == world.story()
+  expect world.is_in_order(outcome)
 }
