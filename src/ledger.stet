@@ -92,6 +92,15 @@ pub spec fn covers(lines: [Line], payments: Payments) -> Bool {
   }
 }
 
+// No two lines are about the same payment.
+pub spec fn has_no_repeats(lines: [Line]) -> Bool {
+  every j in 0..lines.size {
+    every i in 0..j {
+      lines[i].month != lines[j].month or lines[i].program != lines[j].program
+    }
+  }
+}
+
 // Returns a line for each payment, by month and then in dependency order.
 pub fn recalculate(
   rulebook: Rulebook,
@@ -101,6 +110,7 @@ pub fn recalculate(
   assessment_day: AssessmentDay,
 ) -> List<Line> {
   claim if succeeds { covers(result, payments) }
+  claim if succeeds { has_no_repeats(result) }
   claim if succeeds {
     every line in result { blames_fairly(line, history.changes, rules, assessment_day) }
   }
@@ -112,6 +122,10 @@ pub fn recalculate(
       every program, _ in payments[done] { has_line(lines, done, program) }
     }
 
+    invariant has_no_repeats(lines)
+    invariant every line in lines { months[..at].has(line.month) }
+
+    prove not months[..at].has(month)
     day = assessed_on(month, assessment_day)
     due = rulebook.assess(history.true_facts(day), month).awards
     expected = if history.changes.any(change => rules.blames_household(change, day)) {
@@ -141,6 +155,7 @@ fn compare_month(
     every program, _ in paid { has_line(result, month, program) }
   }
 
+  claim if succeeds { has_no_repeats(result) }
   claim if succeeds and identical(expected, due) {
     every line in result { line.late_reporting == 0 }
   }

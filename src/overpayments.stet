@@ -81,9 +81,15 @@ spec fn settles_arrears(outcome: Review, account: Account) -> Bool {
 }
 
 pub fn review(case: Case) -> Review fails Problem {
+  // Each payment has exactly one line, and each program has exactly one account.
   claim if succeeds { ledger.covers(result.lines, case.payments) }
+  claim if succeeds { ledger.has_no_repeats(result.lines) }
   claim if succeeds {
     result.accounts.map(account => account.program) == case.programs.map(program => program.name)
+  }
+
+  claim if succeeds {
+    programs.are_distinct(result.accounts.map(account => account.program))
   }
 
   claim if succeeds {

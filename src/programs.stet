@@ -34,7 +34,15 @@ pub type Assessment {
   pub readonly awards: Map<Text, Amount> = Map(),
 }
 
+pub spec fn are_distinct(names: [Text]) -> Bool {
+  every j in 0..names.size {
+    every i in 0..j { names[i] != names[j] }
+  }
+}
+
 pub fn Rulebook.new(programs: [Program], facts: Facts) -> Rulebook {
+  claim if succeeds { are_distinct(programs.map(program => program.name)) }
+
   program_names = programs.map(program => program.name)
   var rulebook = Rulebook { names: distinct_names(facts.keys() + program_names) }
   var rules = Map<Text, Rule>()
@@ -48,6 +56,8 @@ pub fn Rulebook.new(programs: [Program], facts: Facts) -> Rulebook {
 }
 
 fn distinct_names(names: [Text]) -> Set<Text> {
+  claim if succeeds { are_distinct(names) }
+
   var seen = Set<Text>()
   for name in names {
     if not formula.is_name(name) { fail Problem.bad_name(name) }
