@@ -128,6 +128,14 @@ pub fn review(case: Case) -> Review fails Problem {
     }
   }
 
+  // No month has two installments, and none is a month that has been paid already.
+  claim if succeeds { recovery.is_on_time(result.schedule, case.recovery) }
+  claim if succeeds {
+    every installment in result.schedule {
+      every month, _ in case.payments { month < installment.month }
+    }
+  }
+
   rulebook = Rulebook.new(case.programs, case.facts)
   history = History.new(case.facts, case.changes)
   names = case.programs.map(program => program.name)

@@ -105,6 +105,31 @@ pub spec fn scheduled_for(installments: [Installment], program: Text) -> Int {
   installments.sum(installment => repaid_to(installment.deductions, program))
 }
 
+// The installments are within the terms' months and in order, so no month has two.
+pub spec fn is_on_time(installments: [Installment], terms: Terms) -> Bool {
+  every j, installment in installments {
+    terms.first_month <= installment.month <= terms.last_month
+      and every i in 0..j { installments[i].month < installment.month }
+  }
+}
+
+fn Terms.months(self) -> List<YearMonth> {
+  claim every j, month in result {
+    @first_month <= month <= @last_month and every i in 0..j { result[i] < month }
+  }
+
+  claim every month: YearMonth {
+    if @first_month <= month <= @last_month { result.has(month) }
+  }
+
+  months = @first_month.through(@last_month)
+  prove every month: YearMonth {
+    if @first_month <= month <= @last_month { months[@first_month.months_until(month)] == month }
+  }
+
+  months
+}
+
 // Recovers what it can of `debts` within the terms, and leaves the rest there. Each month's awards
 // are worked out afresh, so a change that's known in advance is allowed for.
 pub fn schedule(
@@ -115,6 +140,7 @@ pub fn schedule(
   routes: [Route],
   edit debts: Debts,
 ) -> List<Installment> {
+  claim if succeeds { is_on_time(result, terms) }
   claim if succeeds {
     every program: Text {
       balance(debts, program).units + scheduled_for(result, program)
@@ -142,7 +168,11 @@ pub fn schedule(
   if terms.last_month < terms.first_month { fail Problem.recovery_ends_before_it_starts }
   limits = Limits.new(terms, rulebook)
   var installments = List<Installment>()
-  for month in terms.first_month.through(terms.last_month) {
+  months = terms.months()
+  for at, month in months {
+    invariant is_on_time(installments, terms)
+    invariant every installment in installments { months[..at].has(installment.month) }
+
     if debts.all((_, owed) => owed == 0) { break }
     assessment = rulebook.assess(history.true_facts(assessed_on(month, assessment_day)), month)
     if next_installment(limits, assessment, routes, edit debts) is some(installment) {
