@@ -7,7 +7,9 @@ import ./money { Amount, Money }
 import ./problem { Problem }
 import ./programs { Facts, Program, Rulebook }
 import ./recovery { Installment, Terms, scheduled_for }
-import ./transfers { Debts, Funds, Sharing, Transfer, balance, is_permitted, repaid_to, taken_from }
+import ./transfers {
+  Debts, Funds, Sharing, Source, Transfer, balance, is_permitted, repaid_to, taken_from,
+}
 
 // All that a caseworker supplies.
 pub data Case {
@@ -80,6 +82,29 @@ spec fn settles_arrears(outcome: Review, account: Account) -> Bool {
     and arrears == arrears_withheld + arrears_payable
 }
 
+// What the household owes a program once the offsets have been made, in cents.
+spec fn owed_after_offsets(account: Account) -> Int {
+  account.overpaid.units - account.waived.agency_delay.units - account.offset.units
+}
+
+// A debt is waived as small if, and only if, all that's left of it is within the program's limit.
+spec fn waives_small_balance(account: Account, waive_up_to: Map<Text, Amount>) -> Bool {
+  owed = owed_after_offsets(account)
+  limit = waive_up_to.get(account.program) else 0
+  account.waived.small_balance.units == if owed <= limit.units { owed } else { 0 }
+}
+
+// No arrears are paid out while a debt that they may repay is still owed.
+spec fn offsets_all_it_may(accounts: [Account], sharing: [Sharing]) -> Bool {
+  every from in accounts {
+    every to in accounts {
+      if is_permitted(sharing, :program(from.program), to.program) {
+        from.arrears_payable == 0 or owed_after_offsets(to) == 0
+      }
+    }
+  }
+}
+
 pub fn review(case: Case) -> Review fails Problem {
   // Each payment has exactly one line, and each program has exactly one account.
   claim if succeeds { ledger.covers(result.lines, case.payments) }
@@ -117,7 +142,9 @@ pub fn review(case: Case) -> Review fails Problem {
 
   // Money crosses between programs only where the case allows it.
   claim if succeeds {
-    every offset in result.offsets { is_permitted(case.sharing, offset.from, offset.to) }
+    every offset in result.offsets {
+      offset.from is :program(_) and is_permitted(case.sharing, offset.from, offset.to)
+    }
   }
 
   claim if succeeds {
@@ -126,6 +153,12 @@ pub fn review(case: Case) -> Review fails Problem {
         is_permitted(case.sharing, deduction.from, deduction.to)
       }
     }
+  }
+
+  // A debt that's the household's fault isn't waived without a reason.
+  claim if succeeds { offsets_all_it_may(result.accounts, case.sharing) }
+  claim if succeeds {
+    every account in result.accounts { waives_small_balance(account, case.waive_up_to) }
   }
 
   // No month has two installments, and none is a month that has been paid already.
@@ -176,6 +209,19 @@ pub fn review(case: Case) -> Review fails Problem {
   all_arrears = money.total(arrears.values()) else fail Problem.totals_too_large
   offsets = transfers.collect(routes, edit payable, edit after_offsets, limit: all_arrears)
 
+  // The limit never cuts the offsets short, since it's only reached when no arrears are left.
+  prove every route in routes {
+    balance(payable, route.from) == 0 or balance(after_offsets, route.to) == 0
+  }
+
+  prove every from: Source {
+    every to in names {
+      if is_permitted(case.sharing, from, to) {
+        balance(payable, from) == 0 or balance(after_offsets, to) == 0
+      }
+    }
+  }
+
   to_schedule = without_small_balances(after_offsets, case.waive_up_to)
   var unrecovered = copy to_schedule
   schedule = recovery.schedule(
@@ -201,6 +247,12 @@ pub fn review(case: Case) -> Review fails Problem {
     arrears_withheld: balance(arrears, program) - balance(payable, :program(program)),
     arrears_payable: balance(payable, :program(program)),
   })
+
+  prove every account in accounts {
+    names.has(account.program)
+      and account.arrears_payable == balance(payable, :program(account.program))
+      and owed_after_offsets(account) == balance(after_offsets, account.program).units
+  }
 
   Review { lines, accounts, offsets, schedule }
 }
@@ -237,12 +289,20 @@ fn as_funds(arrears: Map<Text, Amount>) -> Funds {
     balance(result, :program(program)) == balance(arrears, program)
   }
 
+  claim balance(result, :direct) == 0
+  claim result.values().sum() == arrears.values().sum()
+
   var funds = Funds()
   for program, amount in arrears { funds[:program(program)] = amount }
   funds
 }
 
 fn without_small_balances(take debts: Debts, waive_up_to: Map<Text, Amount>) -> Debts {
+  claim every program: Text {
+    owed = balance(old debts, program)
+    balance(result, program) == if owed <= balance(waive_up_to, program) { 0 } else { owed }
+  }
+
   debts.retain((program, owed) => owed > balance(waive_up_to, program))
   debts
 }

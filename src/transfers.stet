@@ -46,6 +46,14 @@ pub fn permitted_routes(programs: [Text], sharing: [Sharing]) -> List<Route> {
     every route in result { is_permitted(sharing, route.from, route.to) }
   }
 
+  claim if succeeds {
+    every from: Source {
+      every to in programs {
+        if is_permitted(sharing, from, to) { result.has(Route { from, to }) }
+      }
+    }
+  }
+
   known = Set.of(programs)
   for pair in sharing {
     if not known.has(pair.from) { fail Problem.unknown_program(pair.from) }
@@ -78,6 +86,9 @@ pub fn collect(
   claim every source: Source {
     balance(funds, source).units + taken_from(result, source) == balance(old funds, source).units
   }
+
+  claim funds.values().sum() + result.sum(transfer => transfer.amount) == (old funds).values().sum()
+  claim every transfer in result { balance(old funds, transfer.from) > 0 }
 
   // It stops only when no route could carry more.
   claim result.sum(transfer => transfer.amount) == limit or every route in routes {
