@@ -6,6 +6,7 @@ import ./formula { Formula }
 import ./fraction { Fraction }
 import ./money { Amount, Money, excess }
 import ./problem { Problem }
+import ./ratio { Rounding }
 
 // Something that's true of a household, such as its earnings or its number of children.
 pub type Fact = Decimal(6)
@@ -109,7 +110,7 @@ pub fn Rulebook.assess(self, facts: Facts, month: YearMonth) -> Assessment {
   assessment
 }
 
-pub fn Assessment.evaluate(self, rule: Rule, rounding: Round) -> Money {
+pub fn Assessment.evaluate(self, rule: Rule, rounding: Rounding) -> Money {
   exact = rule.formula.evaluate(@values) catch formula.DivisionByZero(_) {
     fail Problem.division_by_zero(rule.title, @month)
   }
