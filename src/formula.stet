@@ -1,7 +1,12 @@
 // The language that a caseworker writes formulas in, such as `600 - 50% * max(0, earnings - 200)`.
+part meaning
+
 import big { Integer }
 import scan { Scanner }
 import ./fraction { Fraction }
+import ./money { Amount }
+import ./programs { Facts }
+import ./ratio { Ratio }
 
 pub type Formula {
   root: Expression,
@@ -148,10 +153,22 @@ fn parse_number(edit input: Scanner) -> Fraction {
 
 // Works out the formula exactly. `values` has to hold each of its names.
 pub fn Formula.evaluate(self, values: Map<Text, Fraction>) -> Fraction fails DivisionByZero {
+  claim if succeeds {
+    every scope: Scope {
+      if scope.agrees_with(values) { result.is_exactly(@meaning(scope)) }
+    }
+  }
+
   @root.evaluate(values)
 }
 
 fn Expression.evaluate(self, values: Map<Text, Fraction>) -> Fraction {
+  claim if succeeds {
+    every scope: Scope {
+      if scope.agrees_with(values) { result.is_exactly(@meaning(scope)) }
+    }
+  }
+
   match self {
     :number(number) => number
     :name(name) => values.get(name) else panic("a formula's names are checked before it's used")
@@ -161,7 +178,16 @@ fn Expression.evaluate(self, values: Map<Text, Fraction>) -> Fraction {
     }
     :chain(first, rest) => {
       var value = first.evaluate(values)
-      for (operator, operand) in rest { value = operator.apply(value, operand.evaluate(values)) }
+      for at, (operator, operand) in rest {
+        invariant every scope: Scope {
+          if scope.agrees_with(values) {
+            value.is_exactly(left_to_right(first.meaning(scope), steps(rest, scope)[..at]))
+          }
+        }
+
+        value = operator.apply(value, operand.evaluate(values))
+      }
+
       value
     }
     :call(function, arguments) => function.apply(arguments, values)
@@ -169,17 +195,41 @@ fn Expression.evaluate(self, values: Map<Text, Fraction>) -> Fraction {
 }
 
 fn truth(is_true: Bool) -> Fraction {
+  claim result.is_exactly(one_if(is_true))
+
   Fraction.whole(if is_true { 1 } else { 0 })
 }
 
-fn Expression.is_true(self, values: Map<Text, Fraction>) -> Bool { not @evaluate(values).is_zero() }
+fn Expression.is_true(self, values: Map<Text, Fraction>) -> Bool {
+  claim if succeeds {
+    every scope: Scope {
+      if scope.agrees_with(values) { result == (@meaning(scope).numerator != 0) }
+    }
+  }
+
+  not @evaluate(values).is_zero()
+}
 
 fn Comparison.holds(self, left: Fraction, right: Fraction) -> Bool {
+  claim every a: Ratio {
+    every b: Ratio {
+      if left.is_exactly(a) and right.is_exactly(b) { result == @meaning(a, b) }
+    }
+  }
+
   order = left.compare(right)
   if order < 0 { @if_less } else if order == 0 { @if_equal } else { @if_more }
 }
 
 fn Operator.apply(self, left: Fraction, right: Fraction) -> Fraction {
+  claim if succeeds {
+    every a: Ratio {
+      every b: Ratio {
+        if left.is_exactly(a) and right.is_exactly(b) { result.is_exactly(@meaning(a, b)) }
+      }
+    }
+  }
+
   match self {
     :add => left.plus(right)
     :subtract => left.minus(right)
@@ -190,6 +240,12 @@ fn Operator.apply(self, left: Fraction, right: Fraction) -> Fraction {
 
 // `if`, `and` and `or` work out only the arguments that they need, so they can guard a division.
 fn Function.apply(self, arguments: [Expression], values: Map<Text, Fraction>) -> Fraction {
+  claim if succeeds {
+    every scope: Scope {
+      if scope.agrees_with(values) { result.is_exactly(@meaning(meanings(arguments, scope))) }
+    }
+  }
+
   match self {
     :least => extreme(arguments, :less, values)
     :greatest => extreme(arguments, :more, values)
@@ -203,8 +259,22 @@ fn Function.apply(self, arguments: [Expression], values: Map<Text, Fraction>) ->
 }
 
 fn extreme(arguments: [Expression], beats: Comparison, values: Map<Text, Fraction>) -> Fraction {
+  claim if succeeds {
+    every scope: Scope {
+      if scope.agrees_with(values) {
+        result.is_exactly(best_of(meanings(arguments, scope), beats))
+      }
+    }
+  }
+
   var best = arguments[0].evaluate(values)
-  for argument in arguments[1..] {
+  for at, argument in arguments[1..] {
+    invariant every scope: Scope {
+      if scope.agrees_with(values) {
+        best.is_exactly(best_of(meanings(arguments, scope)[..at + 1], beats))
+      }
+    }
+
     value = argument.evaluate(values)
     if beats.holds(value, best) { best = value }
   }
