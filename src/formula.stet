@@ -6,7 +6,7 @@ import scan { Scanner }
 import ./fraction { Fraction }
 import ./money { Amount }
 import ./programs { Facts }
-import ./ratio { Ratio }
+import ./ratio { Ratio, Rounding }
 
 pub type Formula {
   root: Expression,

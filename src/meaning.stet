@@ -17,6 +17,12 @@ pub spec fn Scope.agrees_with(self, values: Map<Text, Fraction>) -> Bool {
 
 pub spec fn Formula.meaning(self, scope: Scope) -> Ratio { @root.meaning(scope) }
 
+// What a formula's text comes to. Reading the text is left to `parse`, which is only tested.
+pub spec fn cents(text: Text, scope: Scope, rounding: Rounding) -> Int {
+  opaque
+  if parse(text) returns parsed { parsed.meaning(scope).cents(rounding) } else { 0 }
+}
+
 spec fn Expression.meaning(self, scope: Scope) -> Ratio {
   match self {
     :number(number) => number.ratio()
