@@ -22,27 +22,79 @@ pub data BlameRules {
 pub Change is Json
 pub BlameRules is Json
 
+// The ways that a household is in the clear over a change, for an award that's set on `day`.
+pub spec fn BlameRules.excuses(self, change: Change, day: Date) -> Bool {
+  days_between(change.happened, change.reported) <= @report_within_days
+    or days_between(day, change.happened) > 0
+    or days_between(change.reported, day) >= @agency_grace_days
+    or (change.processed is some(processed) and days_between(processed, day) >= 0)
+}
+
 pub fn BlameRules.is_late(self, change: Change) -> Bool {
   days_between(change.happened, change.reported) > @report_within_days
 }
 
 // Returns whether it's the household's fault if an award that's set on `day` leaves out the change.
 pub fn BlameRules.blames_household(self, change: Change, day: Date) -> Bool {
+  claim result == not @excuses(change, day)
+
   @is_late(change)
     and days_between(change.happened, day) >= 0
     and days_between(change.reported, day) < @agency_grace_days
     and not (change.processed is some(processed) and days_between(processed, day) >= 0)
 }
 
+// A household as the caseworker gave it.
+pub spec data Record { starting_facts: Facts, changes: [Change] }
+
+spec fn is_later(change: Change, other: Change) -> Bool {
+  change.happened > other.happened
+    or (change.happened == other.happened and change.reported > other.reported)
+}
+
+spec fn sets(change: Change, fact: Text, day: Date) -> Bool {
+  change.fact == fact and change.happened <= day
+}
+
+// Each fact has the value of its latest change that had happened by `day` and that `counts`, or
+// else the value that it started with.
+pub spec fn Record.has_facts(self, facts: Facts, day: Date, counts: fn(Change) -> Bool) -> Bool {
+  every name: Text { facts.has(name) == @starting_facts.has(name) } and every name, value in facts {
+    if @changes.any(change => sets(change, name, day) and counts(change)) {
+      any latest in @changes {
+        sets(latest, name, day)
+          and counts(latest)
+          and latest.value == value
+          and every other in @changes {
+            if sets(other, name, day) and counts(other) { not is_later(other, latest) }
+          }
+      }
+    } else {
+      value == @starting_facts[name]
+    }
+  }
+}
+
 pub type History {
   starting_facts: Facts,
   pub readonly changes: List<Change>,  // in the order that they take effect
+  as_given: ProofOnly<List<Change>>,
+}
+  claim is_permutation(@changes, @as_given)
+  claim every j, change in @changes {
+    @starting_facts.has(change.fact) and every i in 0..j { not is_later(@changes[i], change) }
+  }
+
+pub spec fn History.record(self) -> Record {
+  Record { starting_facts: @starting_facts, changes: @as_given }
 }
 
 // The changes may be in any order. Of two to one fact on one day, the later report corrects the
 // earlier one.
 pub fn History.new(starting_facts: Facts, changes: [Change]) -> History {
-  claim if succeeds { is_permutation(result.changes, changes) }
+  claim if succeeds {
+    identical(result.record(), Record { starting_facts, changes })
+  }
 
   var values = Map<(Text, Date, Date), Fact>()
   for change in changes {
@@ -57,24 +109,43 @@ pub fn History.new(starting_facts: Facts, changes: [Change]) -> History {
     }
   }
 
-  History { starting_facts, changes: changes.sorted_by(each => (each.happened, each.reported)) }
+  History {
+    starting_facts,
+    changes: changes.sorted_by(each => (each.happened, each.reported)),
+    as_given: proof_only(changes),
+  }
 }
 
 // Returns what was really true on `day`.
-pub fn History.true_facts(self, day: Date) -> Facts { @facts_on(day, _ => true) }
+pub fn History.true_facts(self, day: Date) -> Facts {
+  claim @record().has_facts(result, day, _ => true)
+
+  @facts_on(day, _ => true)
+}
 
 // Returns the facts that the agency answers for on `day`: the true ones, without the changes that
 // the household is blamed for.
 pub fn History.agency_facts(self, day: Date, rules: BlameRules) -> Facts {
+  claim @record().has_facts(result, day, change => rules.excuses(change, day))
+
   @facts_on(day, change => not rules.blames_household(change, day))
 }
 
-fn History.facts_on(self, day: Date, counts: fn(Change) -> Bool) -> Facts {
+fn History.facts_on(self, day: Date, counts: pure fn(Change) -> Bool) -> Facts {
+  claim @record().has_facts(result, day, counts)
+
   var facts = @starting_facts
-  for change in @changes {
+  for at, change in @changes {
+    invariant Record { starting_facts: @starting_facts, changes: @changes[..at] }.has_facts(
+      facts, day, counts,
+    )
+
     if change.happened > day { break }
     if counts(change) { facts[change.fact] = change.value }
   }
 
+  prove Record { starting_facts: @starting_facts, changes: @changes }.has_facts(facts, day, counts)
+  prove every change in @changes { @as_given.has(change) }
+  prove every change in @as_given { @changes.has(change) }
   facts
 }

@@ -55,14 +55,6 @@ fn attribute(month: YearMonth, program: Str, paid: Amount, due: Amount, expected
   Line { month, program, paid, due, expected, late_reporting, agency_delay }
 }
 
-// The ways that a household is in the clear over a change, for an award that's set on `day`.
-pub spec fn is_excused(change: Change, rules: BlameRules, day: Date) -> Bool {
-  days_between(change.happened, change.reported) <= rules.report_within_days
-    or days_between(day, change.happened) > 0
-    or days_between(change.reported, day) >= rules.agency_grace_days
-    or (change.processed is some(processed) and days_between(processed, day) >= 0)
-}
-
 pub spec fn blames_fairly(
   line: Line,
   changes: [Change],
@@ -70,11 +62,7 @@ pub spec fn blames_fairly(
   assessment_day: AssessmentDay,
 ) -> Bool {
   day = assessed_on(line.month, assessment_day)
-  if changes.all(change => is_excused(change, rules, day)) {
-    line.late_reporting == 0
-  } else {
-    true
-  }
+  if changes.all(change => rules.excuses(change, day)) { line.late_reporting == 0 } else { true }
 }
 
 spec fn is_as_paid(line: Line, payments: Payments) -> Bool {
