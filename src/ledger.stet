@@ -1,10 +1,11 @@
 // Compares each payment with its corrected award, and says who caused the difference.
 import json { Json }
 import time { Date, YearMonth, days_between }
-import ./household { BlameRules, Change, History }
+import ./formula { Scope }
+import ./household { BlameRules, Change, History, Record }
 import ./money { Amount, Money, excess }
 import ./problem { Problem }
-import ./programs { Rulebook }
+import ./programs { Program, Rulebook, are_due }
 
 // What each program paid in each month. Only these months are reviewed.
 pub type Payments = Map<YearMonth, Map<Text, Amount>>
@@ -29,7 +30,11 @@ pub type Line {
   claim if @paid <= @due { @late_reporting <= 0 and @agency_delay <= 0 }
 
   // The household is never blamed for more than its late reports changed the award by.
-  claim @late_reporting <= max(@expected - @due, 0)
+  claim min(@expected - @due, 0) <= @late_reporting <= max(@expected - @due, 0)
+
+  // It's blamed for all of the difference that lies between the due and expected awards.
+  claim @late_reporting >= min(@paid, @expected) - @due or @paid < @due
+  claim @late_reporting <= max(@paid, @expected) - @due or @paid > @due
 
   // The agency isn't blamed if it paid what it should have on what it knew.
   claim if @paid == @expected { @agency_delay == 0 }
@@ -41,7 +46,12 @@ pub fn Line.underpaid(self) -> Amount { excess(@due, @paid) }
 pub fn Line.recoverable(self) -> Amount { excess(@late_reporting, 0) }
 pub fn Line.overpaid_by_agency(self) -> Amount { excess(@agency_delay, 0) }
 
-pub fn assessed_on(month: YearMonth, day: AssessmentDay) -> Date { month.first_day().with_day(day) }
+pub fn assessed_on(month: YearMonth, day: AssessmentDay) -> Date {
+  claim result.year == month.year and result.month == month.month
+  claim result.day == min(day, month.last_day().day)
+
+  month.first_day().with_day(day)
+}
 
 // Late reporting would have moved the payment from `due` to `expected`. It's blamed for as much of
 // that move as the real payment made, so the two causes never pull in opposite directions.
@@ -63,6 +73,44 @@ pub spec fn blames_fairly(
 ) -> Bool {
   day = assessed_on(line.month, assessment_day)
   if changes.all(change => rules.excuses(change, day)) { line.late_reporting == 0 } else { true }
+}
+
+// `award` is what a program's formula gives on `day`, if only the changes that `counts` are known.
+spec fn is_award(
+  award: Amount,
+  program: Text,
+  programs: [Program],
+  record: Record,
+  day: Date,
+  counts: fn(Change) -> Bool,
+) -> Bool {
+  any scope: Scope {
+    record.has_facts(scope.facts, day, counts)
+      and are_due(scope, programs)
+      and scope.awards.get(program) == award
+  }
+}
+
+// `due` follows from every change, and `expected` from those that the household is in the clear
+// over.
+pub spec fn is_recalculated(
+  line: Line,
+  programs: [Program],
+  record: Record,
+  rules: BlameRules,
+  assessment_day: AssessmentDay,
+) -> Bool {
+  opaque
+  day = assessed_on(line.month, assessment_day)
+  is_award(line.due, line.program, programs, record, day, _ => true)
+    and is_award(
+      line.expected,
+      line.program,
+      programs,
+      record,
+      day,
+      change => rules.excuses(change, day),
+    )
 }
 
 spec fn is_as_paid(line: Line, payments: Payments) -> Bool {
@@ -97,10 +145,19 @@ pub fn recalculate(
   rules: BlameRules,
   assessment_day: AssessmentDay,
 ) -> List<Line> {
+  spec record = history.record()
+  proved require rulebook.fits(record.starting_facts)
+
   claim if succeeds { covers(result, payments) }
   claim if succeeds { has_no_repeats(result) }
   claim if succeeds {
-    every line in result { blames_fairly(line, history.changes, rules, assessment_day) }
+    every line in result { blames_fairly(line, record.changes, rules, assessment_day) }
+  }
+
+  claim if succeeds {
+    every line in result {
+      is_recalculated(line, rulebook.programs, record, rules, assessment_day)
+    }
   }
 
   var lines = List<Line>()
@@ -122,7 +179,12 @@ pub fn recalculate(
       due
     }
 
-    lines.append(compare_month(month, payments[month], due, expected))
+    compared = compare_month(month, payments[month], due, expected)
+    prove every line in compared {
+      is_recalculated(line, rulebook.programs, record, rules, assessment_day)
+    }
+
+    lines.append(compared)
   }
 
   lines
@@ -144,6 +206,12 @@ fn compare_month(
   }
 
   claim if succeeds { has_no_repeats(result) }
+  claim if succeeds {
+    every line in result {
+      due.get(line.program) == line.due and expected.get(line.program) == line.expected
+    }
+  }
+
   claim if succeeds and identical(expected, due) {
     every line in result { line.late_reporting == 0 }
   }

@@ -1,7 +1,7 @@
 // The library's entry point: `review` takes a Case and returns a Review.
 import json { Json }
 import time
-import ./household { BlameRules, Change, History }
+import ./household { BlameRules, Change, History, Record }
 import ./ledger { AssessmentDay, Line, Payments }
 import ./money { Amount, Money }
 import ./problem { Problem }
@@ -105,6 +105,8 @@ spec fn offsets_all_it_may(accounts: [Account], sharing: [Sharing]) -> Bool {
   }
 }
 
+spec fn Case.record(self) -> Record { Record { starting_facts: @facts, changes: @changes } }
+
 pub fn review(case: Case) -> Review fails Problem {
   // Each payment has exactly one line, and each program has exactly one account.
   claim if succeeds { ledger.covers(result.lines, case.payments) }
@@ -123,6 +125,20 @@ pub fn review(case: Case) -> Review fails Problem {
 
   claim if succeeds {
     every account in result.accounts { settles_arrears(result, account) }
+  }
+
+  // A line's awards follow from the case's formulas and changes.
+  claim if succeeds {
+    every line in result.lines {
+      ledger.is_recalculated(line, case.programs, case.record(), case.blame, case.assessment_day)
+    }
+  }
+
+  // Nothing is blamed on the household in a month when it's in the clear over every change.
+  claim if succeeds {
+    every line in result.lines {
+      ledger.blames_fairly(line, case.changes, case.blame, case.assessment_day)
+    }
   }
 
   // Only what's blamed on late reporting is recovered.
