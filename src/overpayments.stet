@@ -6,7 +6,7 @@ import ./ledger { AssessmentDay, Line, Payments }
 import ./money { Amount, Money }
 import ./problem { Problem }
 import ./programs { Facts, Program, Rulebook }
-import ./recovery { Installment, Terms, scheduled_for }
+import ./recovery { Installment, Plan, Terms, scheduled_for }
 import ./transfers {
   Debts, Funds, Sharing, Source, Transfer, balance, is_permitted, repaid_to, taken_from,
 }
@@ -107,6 +107,10 @@ spec fn offsets_all_it_may(accounts: [Account], sharing: [Sharing]) -> Bool {
 
 spec fn Case.record(self) -> Record { Record { starting_facts: @facts, changes: @changes } }
 
+spec fn Case.plan(self) -> Plan {
+  Plan { terms: @recovery, programs: @programs, record: @record(), assessment_day: @assessment_day }
+}
+
 pub fn review(case: Case) -> Review fails Problem {
   // Each payment has exactly one line, and each program has exactly one account.
   claim if succeeds { ledger.covers(result.lines, case.payments) }
@@ -183,6 +187,11 @@ pub fn review(case: Case) -> Review fails Problem {
     every installment in result.schedule {
       every month, _ in case.payments { month < installment.month }
     }
+  }
+
+  // An installment keeps the minimum that it lists, and this says that it lists the right one.
+  claim if succeeds {
+    every installment in result.schedule { case.plan().allows(installment) }
   }
 
   rulebook = Rulebook.new(case.programs, case.facts)

@@ -1,12 +1,15 @@
 // Schedules the recovery of debts, month by month, from income above the protected minimum.
 import json { Json }
 import time { YearMonth }
-import ./household { History }
+import ./formula { Scope, cents }
+import ./household { History, Record }
 import ./ledger { AssessmentDay, assessed_on }
 import ./money { Amount, Money, excess }
 import ./problem { Problem }
-import ./programs { Assessment, Rule, Rulebook }
-import ./transfers { Debts, Funds, Route, Transfer, balance, collect, repaid_to, taken_from }
+import ./programs { Assessment, Program, Rule, Rulebook, are_due }
+import ./transfers {
+  Debts, Funds, Route, Source, Transfer, balance, collect, repaid_to, taken_from,
+}
 
 // Each Text is a formula for a monthly sum, which may use any fact or award.
 pub data Terms {
@@ -19,6 +22,50 @@ pub data Terms {
 }
 
 pub Terms is Json
+
+// These three say what the terms come to in a month, in cents.
+spec fn Terms.minimum_in(self, scope: Scope) -> Int {
+  max(cents(@protected_minimum, scope, :ceiling), 0)
+}
+
+spec fn Terms.other_income_in(self, scope: Scope) -> Int { cents(@other_income, scope, :floor) }
+
+spec fn Terms.cap_in(self, scope: Scope, source: Source) -> Int {
+  :program(name) = source else return max(cents(@max_direct_payment, scope, :floor), 0)
+  limit = @max_deductions.get(name) else return 0
+  min(max(cents(limit, scope, :floor), 0), balance(scope.awards, name).units)
+}
+
+// The parts of a case that a schedule is worked out from.
+pub spec data Plan {
+  terms: Terms,
+  programs: [Program],
+  record: Record,
+  assessment_day: AssessmentDay,
+}
+
+// `scope` has the month's true facts, and the awards that are due on them.
+spec fn Plan.foresees(self, month: YearMonth, scope: Scope) -> Bool {
+  opaque
+  @record.has_facts(scope.facts, assessed_on(month, @assessment_day), _ => true)
+    and are_due(scope, @programs)
+}
+
+// The installment lists the month's real awards, income and minimum, and keeps within its caps.
+pub spec fn Plan.allows(self, installment: Installment) -> Bool {
+  any scope: Scope {
+    @foresees(installment.month, scope) and installment.follows(@terms, scope)
+  }
+}
+
+spec fn Installment.follows(self, terms: Terms, scope: Scope) -> Bool {
+  identical(@awards, scope.awards)
+    and @other_income.units == terms.other_income_in(scope)
+    and @protected_minimum.units == terms.minimum_in(scope)
+    and every source: Source {
+      taken_from(@deductions, source) <= terms.cap_in(scope, source)
+    }
+}
 
 // One month of the schedule.
 pub type Installment {
@@ -39,9 +86,18 @@ type Limits {
   other_income: Rule,
   max_deductions: Map<Text, Rule>,
   max_direct_payment: Rule,
+  terms: ProofOnly<Terms>,
 }
+  claim @protected_minimum.text == @terms.protected_minimum
+  claim @other_income.text == @terms.other_income
+  claim @max_direct_payment.text == @terms.max_direct_payment
+  claim every program: Text {
+    @max_deductions.get(program)?.text == @terms.max_deductions.get(program)
+  }
 
 fn Limits.new(terms: Terms, rulebook: Rulebook) -> Limits {
+  claim if succeeds { identical(result.terms, terms) }
+
   var max_deductions = Map<Text, Rule>()
   for program, text in terms.max_deductions {
     if not rulebook.has_program(program) { fail Problem.unknown_program(program) }
@@ -53,20 +109,27 @@ fn Limits.new(terms: Terms, rulebook: Rulebook) -> Limits {
     other_income: rulebook.compile("the other income", terms.other_income),
     max_deductions,
     max_direct_payment: rulebook.compile("the largest direct payment", terms.max_direct_payment),
+    terms: proof_only(terms),
   }
 }
 
 // Returns the most that each source may give this month.
 fn Limits.funds(self, assessment: Assessment) -> Funds {
   claim if succeeds {
-    every program: Text {
-      balance(result, :program(program)) <= balance(assessment.awards, program)
+    every source: Source {
+      balance(result, source).units == @terms.cap_in(assessment.scope(), source)
     }
   }
 
   var funds = Funds()
   funds[:direct] = excess(assessment.evaluate(@max_direct_payment, :floor), 0)
   for program, rule in @max_deductions {
+    invariant every source: Source {
+      is_to_come = source is :program(name) and _rest.has(name)
+      balance(funds, source).units
+        == if is_to_come { 0 } else { @terms.cap_in(assessment.scope(), source) }
+    }
+
     limit = excess(assessment.evaluate(rule, :floor), 0)
     funds[:program(program)] = min(limit, assessment.awards[program])
   }
@@ -81,6 +144,10 @@ fn next_installment(
   routes: [Route],
   edit debts: Debts,
 ) -> Installment? {
+  claim if succeeds and result is some(installment) {
+    installment.month == assessment.month and installment.follows(limits.terms, assessment.scope())
+  }
+
   // Every fraction of a cent is rounded in the household's favor.
   protected_minimum = excess(assessment.evaluate(limits.protected_minimum, :ceiling), 0)
   other_income = assessment.evaluate(limits.other_income, :floor)
@@ -140,7 +207,14 @@ pub fn schedule(
   routes: [Route],
   edit debts: Debts,
 ) -> List<Installment> {
+  spec plan = Plan { terms, programs: rulebook.programs, record: history.record(), assessment_day }
+  proved require rulebook.fits(plan.record.starting_facts)
+
   claim if succeeds { is_on_time(result, terms) }
+  claim if succeeds {
+    every installment in result { plan.allows(installment) }
+  }
+
   claim if succeeds {
     every program: Text {
       balance(debts, program).units + scheduled_for(result, program)
@@ -175,6 +249,7 @@ pub fn schedule(
 
     if debts.all((_, owed) => owed == 0) { break }
     assessment = rulebook.assess(history.true_facts(assessed_on(month, assessment_day)), month)
+    prove plan.foresees(month, assessment.scope())
     if next_installment(limits, assessment, routes, edit debts) is some(installment) {
       installments.push(installment)
     }
