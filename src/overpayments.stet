@@ -1,6 +1,6 @@
 // The library's entry point: `review` takes a Case and returns a Review.
 import json { Json }
-import time
+import time { YearMonth, days_between }
 import ./household { BlameRules, Change, History, Record }
 import ./ledger { AssessmentDay, Line, Payments }
 import ./money { Amount, Money }
@@ -111,6 +111,18 @@ spec fn Case.plan(self) -> Plan {
   Plan { terms: @recovery, programs: @programs, record: @record(), assessment_day: @assessment_day }
 }
 
+// No month of recovery had room for another cent from any source that may repay `program`.
+spec fn is_unrecoverable(program: Text, schedule: [Installment], case: Case) -> Bool {
+  every source: Source {
+    every month: YearMonth {
+      if is_permitted(case.sharing, source, program)
+          and case.recovery.first_month <= month <= case.recovery.last_month {
+        case.plan().has_no_room(schedule, month, source)
+      }
+    }
+  }
+}
+
 pub fn review(case: Case) -> Review fails Problem {
   // Each payment has exactly one line, and each program has exactly one account.
   claim if succeeds { ledger.covers(result.lines, case.payments) }
@@ -155,7 +167,7 @@ pub fn review(case: Case) -> Review fails Problem {
 
   // A household that reported everything in time pays nothing back.
   claim if succeeds and case.changes.all(change => {
-    time.days_between(change.happened, change.reported) <= case.blame.report_within_days
+    days_between(change.happened, change.reported) <= case.blame.report_within_days
   }) {
     every program: Text { recovered(result, program) == 0 }
   }
@@ -179,6 +191,14 @@ pub fn review(case: Case) -> Review fails Problem {
   claim if succeeds { offsets_all_it_may(result.accounts, case.sharing) }
   claim if succeeds {
     every account in result.accounts { waives_small_balance(account, case.waive_up_to) }
+  }
+
+  claim if succeeds {
+    every account in result.accounts {
+      if account.waived.unrecoverable > 0 {
+        is_unrecoverable(account.program, result.schedule, case)
+      }
+    }
   }
 
   // No month has two installments, and none is a month that has been paid already.

@@ -33,7 +33,7 @@ spec fn Terms.other_income_in(self, scope: Scope) -> Int { cents(@other_income, 
 spec fn Terms.cap_in(self, scope: Scope, source: Source) -> Int {
   :program(name) = source else return max(cents(@max_direct_payment, scope, :floor), 0)
   limit = @max_deductions.get(name) else return 0
-  min(max(cents(limit, scope, :floor), 0), balance(scope.awards, name).units)
+  min(max(cents(limit, scope, :floor), 0), (scope.awards.get(name) else 0).units)
 }
 
 // The parts of a case that a schedule is worked out from.
@@ -65,6 +65,28 @@ spec fn Installment.follows(self, terms: Terms, scope: Scope) -> Bool {
     and every source: Source {
       taken_from(@deductions, source) <= terms.cap_in(scope, source)
     }
+}
+
+// After these deductions, the household is down to its minimum or `source` has given all it may.
+spec fn Terms.is_full(self, scope: Scope, deductions: [Transfer], source: Source) -> Bool {
+  income = @other_income_in(scope) + scope.awards.values().sum(award => award.units)
+  income - deductions.sum(deduction => deduction.amount.units) <= @minimum_in(scope)
+    or taken_from(deductions, source) == @cap_in(scope, source)
+}
+
+// The month has no room for another cent from `source`, with its installment or without one.
+pub spec fn Plan.has_no_room(
+  self,
+  installments: [Installment],
+  month: YearMonth,
+  source: Source,
+) -> Bool {
+  any scope: Scope {
+    @foresees(month, scope)
+      and (@terms.is_full(scope, [], source) or any installment in installments {
+        installment.month == month and @terms.is_full(scope, installment.deductions, source)
+      })
+  }
 }
 
 // One month of the schedule.
@@ -146,6 +168,14 @@ fn next_installment(
 ) -> Installment? {
   claim if succeeds and result is some(installment) {
     installment.month == assessment.month and installment.follows(limits.terms, assessment.scope())
+  }
+
+  claim if succeeds {
+    deductions = if result is some(installment) { installment.deductions } else { [] }
+    every route in routes {
+      balance(debts, route.to) == 0
+        or limits.terms.is_full(assessment.scope(), deductions, route.from)
+    }
   }
 
   // Every fraction of a cent is rounded in the household's favor.
@@ -239,6 +269,17 @@ pub fn schedule(
     }
   }
 
+  // A debt is left only if no month had room for more of it, by any route.
+  claim if succeeds {
+    every route in routes {
+      every month: YearMonth {
+        if balance(debts, route.to) > 0 and terms.first_month <= month <= terms.last_month {
+          plan.has_no_room(result, month, route.from)
+        }
+      }
+    }
+  }
+
   if terms.last_month < terms.first_month { fail Problem.recovery_ends_before_it_starts }
   limits = Limits.new(terms, rulebook)
   var installments = List<Installment>()
@@ -246,6 +287,11 @@ pub fn schedule(
   for at, month in months {
     invariant is_on_time(installments, terms)
     invariant every installment in installments { months[..at].has(installment.month) }
+    invariant every route in routes {
+      every done in months[..at] {
+        balance(debts, route.to) == 0 or plan.has_no_room(installments, done, route.from)
+      }
+    }
 
     if debts.all((_, owed) => owed == 0) { break }
     assessment = rulebook.assess(history.true_facts(assessed_on(month, assessment_day)), month)
