@@ -110,7 +110,9 @@ fn eat_operator(edit input: Scanner, operators: [Operator]) -> Operator? {
 }
 
 fn parse_operand(edit input: Scanner, edit names: Set<Text>) -> Expression {
-  max_depth 200  // This keeps a damaged formula from overflowing the stack.
+  // This keeps a damaged formula from overflowing the stack. It's 200 levels of nesting, and the
+  // operand inside them.
+  max_depth 201
 
   if input.eat_token("-") { return :negated(parse_operand(edit input, edit names)) }
   if input.eat_token("(") {

@@ -1,10 +1,10 @@
 import ./money { Money }
 
-fn value_of(text: Str) -> Money? {
-  values: Map<Text, Fraction> =
-    Map.of_pairs([("earnings", Fraction.whole(900)), ("children", Fraction.whole(0))])
-  parse(text).evaluate(values).to_money(:half_up)
+fn household() -> Map<Text, Fraction> {
+  Map.of_pairs([("earnings", Fraction.whole(900)), ("children", Fraction.whole(0))])
 }
+
+fn value_of(text: Str) -> Money? { parse(text).evaluate(household()).to_money(:half_up) }
 
 fn complaint(text: Str) -> Text {
   _ = parse(text) catch e { return "{e.column}: {e.message}" }
@@ -76,4 +76,134 @@ test "a formula can be long, but not endlessly deep" {
   expect complaint("(".repeat(50_000)).ends_with("the formula is nested too deeply")
 }
 
+test "a formula can be nested 200 deep, and no more" {
+  (open, close) = each(("(", ")"), ("min(", ")"), ("-", ""))
+  expect value_of(open.repeat(200) + "1" + close.repeat(200)) == 1
+  expect complaint(open.repeat(201) + "1" + close.repeat(201)).ends_with("nested too deeply")
+}
+
 expect is_name("child_care2") and not is_name("") and not is_name("2nd") and not is_name("a b")
+
+// The proofs start from what `parse` returns. So the rest of this file writes out generated
+// formulas, with its own spellings and precedence, and expects each to be read back.
+type Digits = Int where 0 <= it <= 2000
+type Places = Int where 0 <= it <= 4
+type Name = earnings | children
+type Gap = tight | spaced | broken
+
+type Sample =
+  | number(digits: Digits, places: Places, is_percent: Bool)
+  | name(Name)
+  | negated(Sample)
+  | bracketed(Sample)
+  | arithmetic(Sample, Operator, Sample)
+  | compared(Sample, Comparison, Sample)
+  | called(Function, Sample, Sample, Sample)
+
+table spelled_operator(operator: Operator) -> Str {
+  :add      => "+"
+  :subtract => "-"
+  :multiply => "*"
+  :divide   => "/"
+}
+
+table spelled_comparison(comparison: Comparison) -> Str {
+  :less     => "<"
+  :at_most  => "<="
+  :equal    => "="
+  :unequal  => "<>"
+  :at_least => ">="
+  :more     => ">"
+}
+
+table spelled_function(function: Function) -> Str {
+  :least    => "min"
+  :greatest => "max"
+  :all_of   => "and"
+  :any_of   => "or"
+  :choose   => "if"
+  :floor    => "floor"
+  :ceiling  => "ceil"
+  :round    => "round"
+}
+
+fn arguments_of(function: Function, take samples: List<Sample>) -> List<Sample> {
+  if function is :floor | :ceiling | :round { samples.truncate(1) }
+  samples
+}
+
+fn Sample.precedence(self) -> Int {
+  match self {
+    :compared(_, _, _) => 0
+    :arithmetic(_, :add | :subtract, _) => 1
+    :arithmetic(_, _, _) => 2
+    else => 3
+  }
+}
+
+// Adds parentheses only if the sample binds less tightly than `needed`.
+fn Sample.written(self, gap: Str, needed: Int = 0) -> Text {
+  level = @precedence()
+  tokens: List<Text> = match self {
+    :number(number, places, is_percent) => {
+      padded = number.zero_pad(places + 1)
+      point = padded.size - places
+      decimal = if places == 0 { padded } else { "{padded[..point]}.{padded[point..]}" }
+      if is_percent { [decimal, "%"] } else { [decimal] }
+    }
+    :name(name) => [name.name]
+    :negated(inner) => ["-", inner.written(gap, 3)]
+    :bracketed(inner) => ["(", inner.written(gap), ")"]
+    :arithmetic(left, operator, right) => {
+      [left.written(gap, level), spelled_operator(operator), right.written(gap, level + 1)]
+    }
+    :compared(left, comparison, right) => {
+      [left.written(gap, 1), spelled_comparison(comparison), right.written(gap, 1)]
+    }
+    :called(function, a, b, c) => {
+      arguments = arguments_of(function, [a, b, c]).map(argument => argument.written(gap))
+      [spelled_function(function), "(", arguments.join("{gap},{gap}"), ")"]
+    }
+  }
+
+  if level < needed { "({tokens.join(gap)})" } else { tokens.join(gap) }
+}
+
+fn Sample.expression(self, edit names: Set<Text>) -> Expression {
+  match self {
+    :number(number, places, is_percent) => {
+      divisor = Int(10).pow(places) * if is_percent { 100 } else { 1 }
+      :chain(:number(Fraction.whole(number)), [(:divide, :number(Fraction.whole(divisor)))])
+    }
+    :name(name) => {
+      names.add(name.name)
+      :name(name.name)
+    }
+    :negated(inner) => :negated(inner.expression(edit names))
+    :bracketed(inner) => inner.expression(edit names)
+    :arithmetic(left, operator, right) => {
+      :chain(left.expression(edit names), [(operator, right.expression(edit names))])
+    }
+    :compared(left, comparison, right) => {
+      :compare(left.expression(edit names), comparison, right.expression(edit names))
+    }
+    :called(function, a, b, c) => {
+      :call(function, arguments_of(function, [a, b, c]).map(each => each.expression(edit names)))
+    }
+  }
+}
+
+test "a formula is read as it was written" (sample: Sample, gap: Gap) {
+  blank = ["", " ", "\n\t"][Int(gap)]
+  parsed = parse(blank + sample.written(blank) + blank)
+  var names = Set<Text>()
+  meant = sample.expression(edit names)
+  expect parsed.names == names
+
+  value = meant.evaluate(household()) catch DivisionByZero(_) {
+    expect parsed.evaluate(household()) fails DivisionByZero {}
+    return
+  }
+
+  expect parsed.evaluate(household()).compare(value) == 0
+}
