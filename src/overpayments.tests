@@ -1,3 +1,4 @@
+import time { Date }
 import ./helpers { day, month }
 import ./money { Money }
 
@@ -91,4 +92,94 @@ test "a case that makes no sense is refused" {
   expect review(misspelled) fails :unknown_program("fuel")
   huge.payments[month(2)]["cash"] = Money.units(Int.max_value())
   expect review(huge) fails :totals_too_large
+}
+
+fn complaint(case: Case) -> Text {
+  _ = review(case) catch e { return "{e}" }
+  "accepted"
+}
+
+test "recovery may start in the month after the latest payment, wherever that's listed" {
+  var case = example()
+  months = each([2, 5, 3], [5, 2, 3], [2, 3, 5])
+  case.payments = Map.of(months, number => (month(number), example().payments[month(2)]))
+  case.recovery.first_month = month(6)
+  expect complaint(case) == "accepted"
+  case.recovery.first_month = month(each(4, 5))
+  expect complaint(case) == "recovery has to start after 2026-05, which has been paid"
+}
+
+test "recovery may last for just one month" {
+  var case = example()
+  case.recovery.last_month = month(7)
+  expect review(case).accounts[0].scheduled == 95
+  case.recovery.last_month = month(6)
+  expect complaint(case) == "recovery's last month is before its first"
+}
+
+test "terms are checked even when there's nothing to recover" {
+  var case = Case { ..example(), payments: Map() }
+  case.recovery.max_direct_payment = "savings"
+  expect complaint(case)
+    == "the largest direct payment uses savings, which isn't a fact or a program"
+}
+
+test "a refusal says which name is at fault" {
+  var badly_named = example(), repeated = example(), changed = example(), waived = example()
+  badly_named.facts["2nd job"] = 0
+  expect complaint(badly_named)
+    == `"2nd job" isn't a name: use letters, digits and _, with no digit first`
+  repeated.facts["food"] = 0
+  expect complaint(repeated) == "more than one fact or program is named food"
+  changed.changes[0].fact = "cash"
+  expect complaint(changed) == `a change is to "cash", which isn't one of the household's facts`
+  waived.waive_up_to["rent"] = 1
+  expect complaint(waived) == `there is no program named "rent"`
+}
+
+test "a refusal says which change is at fault" {
+  var early = example(), conflicting = example()
+  early.changes[0].processed = day("03-15")
+  expect complaint(early)
+    == "the change to earnings on 2026-01-19 was processed before it was reported"
+  conflicting.changes.push(Change { ..example().changes[0], fact: "rent", value: 700 })
+  expect complaint(conflicting) == "accepted"
+  conflicting.changes.push(Change { ..example().changes[0], value: 999, processed: none })
+  expect complaint(conflicting)
+    == "two changes to earnings on 2026-01-19 disagree, and were reported on the same day"
+}
+
+test "sums that fit for each program are refused if they don't fit together" {
+  var case = example()
+  case.payments.retain((paid_in, _) => paid_in == month(2))
+
+  // The new awards are due now, as arrears, or only once recovery has begun.
+  condition = each("1", "rent = 0")
+  case.changes.push(Change {
+    ..example().changes[0],
+    fact: "rent",
+    value: 0,
+    happened: day("07-01"),
+  })
+
+  case.programs[1].award = "if({condition}, 50000000000000000, 0)"
+  expect complaint(case) == "accepted"
+  case.programs[2].award = case.programs[1].award
+  expect complaint(case) == "the sums add up to more than can be counted"
+}
+
+test "a case may run from the first day of the calendar to the last" {
+  var case = example()
+  case.changes[0].happened = Date { year: 0, month: 1, day: 1 }
+  case.changes[0].reported = Date { year: 9999, month: 12, day: 31 }
+  case.changes[0].processed = none
+  case.blame.agency_grace_days = Int.max_value()
+  case.assessment_day = 31
+  case.recovery.first_month = YearMonth { year: 9999, month: 11 }
+  case.recovery.last_month = YearMonth { year: 9999, month: 12 }
+  cash = review(case).accounts[0]
+  expect cash.offset == 320 and cash.scheduled == 190 and cash.waived.unrecoverable == 1090
+
+  case.blame.report_within_days = Int.max_value()
+  expect review(case).accounts[0].waived.agency_delay == 1600
 }
