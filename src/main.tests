@@ -71,6 +71,13 @@ test "a missing file exits with 2" with scenarios {
   })
 }
 
+test "a wrong option prints no review, and exits with 2" with scenarios {
+  with_tool(() => {
+    result = run_command("--jsno case.json")
+    expect result.exit_code == 2 and result.stdout == "" and result.stderr.contains("--jsno")
+  })
+}
+
 test "a reader that goes away ends the tool with 141" with scenarios {
   with_tool(() => {
     process = start_command("case.json")

@@ -54,7 +54,7 @@ data Event {
 // A payment that isn't wrong follows the changes that have been processed.
 data Payday { month: PaidMonth, wrong_payments: [Cents?; 5] }
 
-data World {
+pub data World {
   benefits: [Benefit; 5],
   unused_benefits: Pick,
   earnings: Level,
@@ -147,7 +147,7 @@ fn month_of(index: Int) -> YearMonth {
   YearMonth { year: 2027 + (index + 11) / 12, month: (index + 11) % 12 + 1 }
 }
 
-fn World.case(self) -> Case {
+pub fn World.case(self) -> Case {
   var waive_up_to = Map<Text, Amount>(), max_deductions = Map<Text, Text>()
   for at, benefit in @benefits[..@size()] {
     if benefit.waive_up_to is some(sum) { waive_up_to[names[at]] = Amount(sum) }
@@ -328,7 +328,7 @@ fn World.is_in_order(self, outcome: Review) -> Bool {
   }
 }
 
-fn World.has_conflict(self) -> Bool {
+pub fn World.has_conflict(self) -> Bool {
   @events.any(a => @events.any(b => {
     (a.what, @happened(a), a.to_report) == (b.what, @happened(b), b.to_report)
       and a.level != b.level
