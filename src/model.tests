@@ -21,8 +21,8 @@ type Term = Int where 1 <= it <= 6
 type DayOfMonth = Int where 1 <= it <= 31
 type Shift = Int where -20 <= it <= 20
 type Wait = Int where 0 <= it <= 90
-type Notice = Int where -40 <= it <= 90  // negative if a change is reported before it happens
-type Level = Int where 0 <= it <= 15     // in hundreds
+type Notice = Int where -40 <= it <= 90   // negative if a change is reported before it happens
+pub type Level = Int where 0 <= it <= 15  // in hundreds
 type Cents = Int where 0 <= it <= 90_000
 type Twelfths = Int where -3 <= it <= 6
 type Percent = Int where 0 <= it <= 50
@@ -335,7 +335,29 @@ pub fn World.has_conflict(self) -> Bool {
   }))
 }
 
-test "a review matches the model" (world: World) {
+// Few generated cases leave several debts to recover. This adds three months of payments that
+// missed a new job, which every benefit tapers for.
+pub fn World.with_late_job(take self, wage: Level) -> World {
+  @earnings = 0
+  @events.push(Event {
+    what: :earnings,
+    level: wage,
+    month: 0,
+    shift: -20,
+    to_report: 90,
+    to_process: none,
+  })
+
+  for month in 0..3 { @paydays.push(Payday { month, wrong_payments: [none; 5] }) }
+  for edit benefit in @benefits {
+    benefit.base = max(benefit.base, 8)
+    benefit.taper = max(benefit.taper, 10)
+  }
+
+  self
+}
+
+fn expect_as_modeled(world: World) {
   if world.has_conflict() {
     expect review(world.case()) fails :conflicting_changes(_, _)
     return
@@ -344,4 +366,10 @@ test "a review matches the model" (world: World) {
   outcome = review(world.case())
   expect story_of(outcome) == world.story()
   expect world.is_in_order(outcome)
+}
+
+test "a review matches the model" (world: World) { expect_as_modeled(world) }
+
+test "so does one with several debts to recover" (world: World, wage: Level) {
+  expect_as_modeled(world.with_late_job(wage))
 }

@@ -1,5 +1,5 @@
 // The proofs end at the Review, so this checks that the tables say the same.
-import ./model { World }
+import ./model { Level, World }
 import ./overpayments { review }
 
 // Returns each table's rows, without its title and headings, its padding or its commas.
@@ -45,7 +45,8 @@ fn expected_tables(outcome: Review) -> List<List<Text>> {
   [paid, overpaid, underpaid, outcome.offsets.map(offset => route(offset)), deductions]
 }
 
-test "the tables show each of a review's figures in its place" (world: World) {
+test "the tables show each of a review's figures in its place" (generated: World, wage: Level?) {
+  world = if wage is some(level) { generated.with_late_job(level) } else { generated }
   if world.has_conflict() { return }
   outcome = review(world.case())
   expect tables(text(outcome)) == expected_tables(outcome)
