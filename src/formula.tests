@@ -65,9 +65,19 @@ test "a mistake is refused with its column" {
   expect complaint("1 + * 2") == "5: expected a number or a name"
   expect complaint("1 + mean(2)") == "5: there is no function named mean"
   expect complaint("if(1, 2)") == "1: if takes 3 arguments"
+  expect complaint("if(1, 2, 3, 4)") == "1: if takes 3 arguments"
   expect complaint("(1").starts_with("3: ")
   expect complaint("2 rent").starts_with("3: ")
   expect complaint("1 < 2 < 3").starts_with("7: ")
+}
+
+test "rounding to a number of places is refused, and not taken for rounding to a whole" {
+  word = each("floor", "ceil", "round")
+  expect complaint("{word}(1.234, 2)") == "1: {word} takes 1 argument"
+}
+
+test "a name may have capitals, digits and underscores" {
+  expect parse("SNAP + snap * _Tier2").names == Set.of(["SNAP", "snap", "_Tier2"])
 }
 
 test "a formula can be long, but not endlessly deep" {

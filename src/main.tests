@@ -57,6 +57,9 @@ test "a bad case prints no review, and exits with 1" with scenarios {
       ("650", "650.001", "at most 2 digits"),
       (`"2026-03"`, `"2026-02"`, "appears twice"),
       ("2026-01-19", "2026-02-30", "must be a date"),
+      (`"report_within_days": 10`, `"report_within_days": -1`, "must be at least 0"),
+      (`"blame"`, `"assessment_day": 0, "blame"`, "must be 1 to 31"),
+      (`"blame"`, `"assessment_day": 32, "blame"`, "must be 1 to 31"),
     ] {
       result = run_command("", input: example().replace(right, wrong))
       expect result.exit_code == 1 and result.stdout == "" and result.stderr.contains(complaint)

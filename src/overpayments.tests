@@ -79,6 +79,14 @@ test "a small balance is judged after offsets, and a larger one isn't waived in 
   expect review(case).accounts[0].waived.small_balance == 0
 }
 
+test "awards are set on the 1st, if the case doesn't say" {
+  var case = example()
+  case.changes[0].happened = day("02-01")
+  expect review(case).lines[0].due == 250
+  case.changes[0].happened = day("02-02")
+  expect review(case).lines[0].due == 650
+}
+
 test "a case with no payments has nothing to settle" {
   result = review(Case { ..example(), payments: Map() })
   expect result.lines.is_empty() and result.accounts.all(each => each.overpaid + each.arrears == 0)
