@@ -3,10 +3,12 @@
 # a chain of 50 programs, 50 years of payments, 2,000 changes and 50 years of recovery.
 import datetime
 import json
+import math
 import os
 import subprocess
 from collections import Counter
 from decimal import Decimal
+from fractions import Fraction
 
 names = [f"p{n}" for n in range(50)]
 awards = ["900 - earnings / 3"] + [f"700 - 60% * {name} - 2% * earnings" for name in names[:-1]]
@@ -15,6 +17,18 @@ shared = list(zip(names[1:], names))
 
 def date(day):
     return str(datetime.date(1976, 1, 1) + datetime.timedelta(day))
+
+
+def awards_in(month):
+    """Works out the formulas above for the 1st of the month. Earnings rise by 1 every nine days."""
+    days = (datetime.date.fromisoformat(f"{month}-01") - datetime.date(1976, 1, 1)).days
+    earnings = min(days // 9, 1999)
+    exact, result = 900 - Fraction(earnings, 3), {}
+    for name in names:
+        cents = max(math.floor(100 * exact + Fraction(1, 2)), 0)
+        result[name] = Decimal(cents) / 100
+        exact = 700 - Fraction(60 * cents, 10000) - Fraction(2 * earnings, 100)
+    return result
 
 
 case = {
@@ -47,6 +61,14 @@ run = subprocess.run(
 review = json.loads(run.stdout, parse_float=Decimal)
 assert len(review["lines"]) == 50 * 600 and review["offsets"] and review["schedule"]
 
+due = {month: awards_in(month) for month in case["payments"]}
+assert [(line["month"], line["program"], line["due"]) for line in review["lines"]] == [
+    (month, name, award) for month in due for name, award in due[month].items()
+]
+
+months = [installment["month"] for installment in review["schedule"]]
+assert months == sorted(set(months)) and "2026-01" <= months[0] and months[-1] <= "2075-12"
+
 overpaid, blamed, recovered = Counter(), Counter(), Counter()
 for line in review["lines"]:
     overpaid[line["program"]] += max(450 - line["due"], 0)
@@ -54,6 +76,7 @@ for line in review["lines"]:
 
 transfers = list(review["offsets"])
 for month in review["schedule"]:
+    assert month["awards"] == awards_in(month["month"]) and month["other_income"] == 1999
     taken = sum(deduction["amount"] for deduction in month["deductions"])
     assert month["other_income"] + sum(month["awards"].values()) - taken >= 22000
     transfers += month["deductions"]
