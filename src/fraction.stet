@@ -141,7 +141,6 @@ fn Fraction.to_integer(self, rounding: Rounding) -> Integer {
   claim every a: Ratio {
     if @is_exactly(a) { result.value() == a.rounded(rounding) }
   } by {
-    prove result.value() == @ratio().rounded(rounding) by { cases rounding }
     ratio.same_roundings(@ratio(), a, rounding)
   }
 

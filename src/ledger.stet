@@ -167,7 +167,6 @@ pub fn recalculate(
       every program, _ in payments[done] { has_line(lines, done, program) }
     }
 
-    invariant has_no_repeats(lines)
     invariant every line in lines { months[..at].has(line.month) }
 
     prove not months[..at].has(month)

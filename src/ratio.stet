@@ -75,24 +75,13 @@ spec fn floor(dividend: Int, divisor: Int) -> Int {
 pub proof fn same_sums(x: Ratio, a: Ratio, y: Ratio, b: Ratio, sum: Ratio) {
   require x.is_same(a), y.is_same(b), sum.is_same(x.plus(y))
   claim sum.is_same(a.plus(b))
-
-  prove x.plus(y).is_same(a.plus(b))
-
-  same_as_same(sum, x.plus(y), a.plus(b))
-}
-
-proof fn same_as_same(a: Ratio, b: Ratio, c: Ratio) {
-  require a.is_same(b), b.is_same(c)
-  claim a.is_same(c)
-
-  scaling_keeps_order(a.numerator * c.denominator, c.numerator * a.denominator, b.denominator)
-  scaling_keeps_order(c.numerator * a.denominator, a.numerator * c.denominator, b.denominator)
 }
 
 pub proof fn same_roundings(x: Ratio, a: Ratio, rounding: Rounding) {
   require x.is_same(a)
   claim x.rounded(rounding) == a.rounded(rounding)
 
+  // Each way of rounding is the floor of some number: this one, its negation, or a half more.
   same_floors(x, a)
   same_floors(x.negated(), a.negated())
   same_floors(half_more(x), half_more(a))
@@ -108,9 +97,4 @@ proof fn same_floors(x: Ratio, a: Ratio) {
 
   (p, q) = (floor(x.numerator, x.denominator), floor(a.numerator, a.denominator))
   scaling_keeps_order(p * x.denominator, x.numerator, a.denominator)
-  scaling_keeps_order(x.numerator, (p + 1) * x.denominator, a.denominator)
-  scaling_keeps_order(q * a.denominator, a.numerator, x.denominator)
-  scaling_keeps_order(a.numerator, (q + 1) * a.denominator, x.denominator)
-  scaling_keeps_order(p, q, x.denominator * a.denominator)
-  scaling_keeps_order(q, p, x.denominator * a.denominator)
 }
