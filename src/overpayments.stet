@@ -172,6 +172,14 @@ pub fn review(case: Case) -> Review fails Problem {
     every program: Text { recovered(result, program) == 0 }
   }
 
+  // No more is withheld under any name than its lines were underpaid.
+  claim if succeeds {
+    every program: Text {
+      taken_from(result.offsets, :program(program))
+        <= sum_for(result.lines, program, line => max(line.due - line.paid, 0))
+    }
+  }
+
   // Money crosses between programs only where the case allows it.
   claim if succeeds {
     every offset in result.offsets {
