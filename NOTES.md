@@ -37,4 +37,6 @@ SPEC.md is a brief, so these are decisions for the owner to confirm.
   Routes are taken in order, even if another order would recover more.
 - Awards that depend on each other in a circle are refused, as are unknown names and fields, a
   division by zero, and a formula that's nested more than 200 deep.
+- In a formula, `round` takes a half away from zero, so `round(-2.5)` is -3. `if`, `and` and `or` work
+  out only the arguments that they need, so they can guard a division.
 - A name has only ASCII letters, digits and `_`, and doesn't begin with a digit.

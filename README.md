@@ -73,19 +73,54 @@ the rate a fact, with a change that was reported on the day it happened.
 
 ## What's proved, and what's tested
 
-These are proved of every review that the library returns:
+These are proved of every review that the library returns. The claims are at the top of `review`,
+and under the types `Line` and `Installment`.
 
-- Every payment has a line, and the line's whole difference is assigned to the two causes.
+**Awards**
+- Every payment has exactly one line, and every program has exactly one account.
+- A line's `due` is what its program's formula gives on the facts that held on the assessment day,
+  with every other program's name standing for that program's corrected award. The arithmetic is
+  exact until the award is rounded. `expected` is the same, without the changes that the household
+  is blamed for on that day.
+
+**Blame**
+- A line's whole difference is assigned. Late reporting gets the part that lies between the due and
+  expected awards, and gets nothing in a month when the household is blamed for no change.
 - No more is recovered for a program than its lines blame on late reporting, and all of the
   overpayment that they blame on the agency is waived.
 - A household that reported every change in time pays nothing back.
-- Offsets and deductions cross between programs only where `sharing` allows it.
-- No installment's deductions take the income that it lists below the minimum that it lists.
+
+**Recovery**
+- Offsets come only from arrears. They and deductions cross between programs only where `sharing`
+  allows it.
+- A month has at most one installment. It's from `first_month` to `last_month`, and after every payment.
+- An installment lists the awards, other income and protected minimum that the case's formulas give
+  for its month. Its deductions never take that income below that minimum, and no source gives more
+  than its cap, or a program more than its award.
+
+**Accounts**
 - For each program, the overpaid sum equals its offsets, scheduled deductions and waivers, and the
   underpaid sum equals the arrears that are withheld and payable.
+- No arrears are paid out while a debt that they may repay is left.
+- A debt is waived as small if, and only if, all that's left after offsets is within `waive_up_to`.
+- A sum is waived as unrecoverable only if, in every month of recovery, the household had nothing
+  left above its minimum, or every source that may repay the debt had given all of its cap. What
+  they gave may have gone to other debts.
 
-The figures that those rules start from are only tested: formulas, dependency order, which facts
-held on a day, and so each award, income and minimum. So are the order of recovery, the caps on it,
-the choice between scheduling and waiving, which cases are refused, and the printed output. The
-tests include a comparison with an independent model on generated cases. Sums are checked at run
-time, and a case whose totals don't fit in 64 bits of cents is refused.
+**Where the proofs stop.** They start from a `Case` and from the parser's reading of each formula,
+and end at the `Review`. src/meaning.stet says what a parsed formula means. They rely on the claims
+of Stet's own libraries, and say nothing about a case that's refused or a run that panics.
+
+**Only tested**
+- Reading formulas. Generated ones are written out and read back.
+- Which cases are refused, such as those with a circle of awards or a division by zero, and that
+  the others are accepted.
+- The order of the lines, and the order in which sources and debts are taken.
+- Reading and writing JSON, the printed tables and the exit codes.
+
+The tests include a comparison with an independent model on generated cases, and an audit of a very
+large case in test/large.py.
+
+**Checked at run time.** A case whose totals don't fit in 64 bits of cents is refused. The dependency
+order comes from a library that isn't proved, so every review checks that it has each program, and
+that no award is used before it has been worked out. It would panic otherwise.
