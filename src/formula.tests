@@ -4,7 +4,14 @@ fn household() -> Map<Text, Fraction> {
   Map.of_pairs([("earnings", Fraction.whole(900)), ("children", Fraction.whole(0))])
 }
 
-fn value_of(text: Str) -> Money? { parse(text).evaluate(household()).to_money(:half_up) }
+data UnknownName {}
+
+// Like a Rulebook, this refuses a name that has no value before it works anything out.
+fn value_of(text: Str) -> Money? {
+  (parsed, values) = (parse(text), household())
+  if not parsed.names.all(name => values.has(name)) { fail UnknownName {} }
+  parsed.evaluate(values).to_money(:half_up)
+}
 
 fn complaint(text: Str) -> Text {
   _ = parse(text) catch e { return "{e.column}: {e.message}" }

@@ -46,6 +46,10 @@ test "a mistake names its formula" {
     == "the award of cash is too large to be money in 2026-01"
 }
 
+test "an unknown name is refused however deep it is, before it can be used" {
+  expect awards([("cash", "-".repeat(27) + "d")]) fails :unknown_name(_, "d")
+}
+
 test "each fact and program needs a name of its own" {
   expect awards([("cash", "1"), ("cash", "2")]) fails :repeated_name("cash")
   expect awards([("earnings", "1")]) fails :repeated_name("earnings")
