@@ -6,7 +6,7 @@ arrears, offsets, waived sums and a recovery schedule.
 
 ## The command
 
-    stet build
+    stet build src/overpayments/main.stet -o tmp/main
     tmp/main examples/new-job.json           # prints the tables in examples/new-job.txt
     tmp/main --json < examples/new-job.json
 
@@ -19,15 +19,16 @@ offset 320, and the last 480 is deducted over six months.
 
 ## The library
 
-Build a `Case` or read one from JSON, and call `review` in src/overpayments.stet. It does no input
-or output, and fails with a `Problem` if the case makes no sense. From a module in src/:
+Add it to your program with `stet add THIS_FOLDER agency/overpayments`, where `agency` is a scope of
+your choice. Then build a `Case` or read one from JSON, and call `review`. It does no input or
+output, and fails with a `Problem` if the case makes no sense. overpayments.stet has every type
+that a caller needs.
 
     import json
-    import ./money { Amount }
-    import ./overpayments { Case, review }
+    import agency/overpayments { Amount, Case, review }
 
-    fn arrears_to_pay(case_json: [u8]) -> Amount {
-      review(json.decode_strict<Case>(case_json)).accounts.sum(account => account.arrears_payable)
+    fn arrears_withheld(case_json: [u8]) -> Amount {
+      review(json.decode_strict<Case>(case_json)).accounts.sum(account => account.arrears_withheld)
     }
 
 ## A case

@@ -3,7 +3,7 @@
 import time { Date, YearMonth }
 import ./household { BlameRules, Change }
 import ./money { Amount, Money }
-import ./overpayments { Case, Review, review }
+import /overpayments { Case, Review, review }
 import ./programs { Fact, Program }
 import ./recovery { Terms }
 import ./transfers { Sharing, Transfer }

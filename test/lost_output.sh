@@ -5,7 +5,10 @@ if [ ! -w /dev/full ]; then
   exit 0
 fi
 
-"$PROGRAM" > /dev/full 2> errors <<'CASE'
+errors=$(mktemp)
+trap 'rm -f "$errors"' EXIT
+
+"$PROGRAM" > /dev/full 2> "$errors" <<'CASE'
 {
   "programs": [],
   "blame": { "report_within_days": 10 },
@@ -21,4 +24,4 @@ fi
   "payments": {}
 }
 CASE
-[ $? -eq 3 ] && grep -q "the output is incomplete" errors
+[ $? -eq 3 ] && grep -q "the output is incomplete" "$errors"

@@ -1,6 +1,6 @@
 // The proofs end at the Review, so this checks that the tables say the same.
-import ./model { Level, World }
-import ./overpayments { review }
+import overpayments { review }
+import ../model { Level, World }
 
 // Returns each table's rows, without its title and headings, its padding or its commas.
 fn tables(printed: Str) -> List<List<Text>> {

@@ -1,8 +1,8 @@
 // These tests run the real main on a simulated machine.
 import server/scenarios { CommandResult, run_command, start_command }
 
-const example_case: [u8] = embed "../examples/new-job.json"
-const example_report: [u8] = embed "../examples/new-job.txt"
+const example_case: [u8] = embed "../../examples/new-job.json"
+const example_report: [u8] = embed "../../examples/new-job.txt"
 
 fn example() -> Text { example_case.utf8_lossy() }
 

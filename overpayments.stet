@@ -1,15 +1,37 @@
 // The library's entry point: `review` takes a Case and returns a Review.
+pub module
+
 import json { Json }
 import time { YearMonth, days_between }
-import ./household { BlameRules, Change, History, Record }
-import ./ledger { AssessmentDay, Line, Payments }
-import ./money { Amount, Money }
-import ./problem { Problem }
-import ./programs { Facts, Program, Rulebook }
-import ./recovery { Installment, Plan, Terms, scheduled_for }
-import ./transfers {
-  Debts, Funds, Sharing, Source, Transfer, balance, is_permitted, repaid_to, taken_from,
-}
+import ./src/household { History, Record }
+import ./src/ledger
+import ./src/money
+import ./src/problem
+import ./src/programs { Rulebook }
+import ./src/recovery { Plan, scheduled_for }
+import ./src/transfers { Debts, Funds, balance, is_permitted, repaid_to, taken_from }
+
+// The parts of a Case.
+pub type Program = programs.Program
+pub type AssessmentDay = ledger.AssessmentDay
+pub type BlameRules = household.BlameRules
+pub type Days = household.Days
+pub type Sharing = transfers.Sharing
+pub type Terms = recovery.Terms
+pub type Fact = programs.Fact
+pub type Facts = programs.Facts
+pub type Change = household.Change
+pub type Payments = ledger.Payments
+
+// The parts of a Review, and the reasons why there may be none.
+pub type Line = ledger.Line
+pub type Transfer = transfers.Transfer
+pub type Source = transfers.Source
+pub type Installment = recovery.Installment
+pub type Problem = problem.Problem
+
+pub type Money = money.Money
+pub type Amount = money.Amount
 
 // All that a caseworker supplies.
 pub data Case {

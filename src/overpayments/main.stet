@@ -5,8 +5,8 @@
 import cli
 import io
 import json
+import overpayments { Case }
 import system
-import ./overpayments { Case }
 import ./report
 
 // Recalculates a household's benefits, and says what is recovered, waived and owed.

@@ -1,10 +1,6 @@
 // Lays a Review out as tables for a caseworker to read.
+import overpayments { Account, Installment, Line, Money, Review, Source, Transfer }
 import unicode
-import ./ledger { Line }
-import ./money { Money }
-import ./overpayments { Account, Review }
-import ./recovery { Installment }
-import ./transfers { Source, Transfer }
 
 pub fn text(review: Review) -> Text {
   [

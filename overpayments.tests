@@ -1,8 +1,8 @@
 import time { Date }
-import ./helpers { day, month }
-import ./money { Money }
+import ./src/helpers { day, month }
+import ./src/money { Money }
 
-const example_file: [u8] = embed "../examples/new-job.json"
+const example_file: [u8] = embed "examples/new-job.json"
 
 // For four months, cash is overpaid by 400, housing is overpaid by 80, and food is underpaid by 80.
 // The first two months come before the late report. From July, the household has 95 to spare.
