@@ -132,6 +132,14 @@ test "terms are checked even when there's nothing to recover" {
     == "the largest direct payment uses savings, which isn't a fact or a program"
 }
 
+test "a minimum that's written as 2,080 is never taken for 80" {
+  var case = example()
+  case.recovery.protected_minimum = "max(2,080, 290 * children)"
+  expect complaint(case)
+    == "the protected minimum, column 6: this comma may be part of a number: "
+      + "remove it, or put a space after it"
+}
+
 test "a refusal says which name is at fault" {
   var badly_named = example(), repeated = example(), changed = example(), waived = example()
   badly_named.facts["2nd job"] = 0
