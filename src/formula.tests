@@ -224,3 +224,20 @@ test "a formula is read as it was written" (sample: Sample, gap: Gap) {
 
   expect parsed.evaluate(household()).compare(value) == 0
 }
+
+type Thousands = Int where 1000 <= it <= 999_999_999
+
+// The tables print 1,200, so a caseworker will write it too. This puts such an amount wherever a
+// generated call has `earnings`.
+test "an amount with commas is never read as several numbers" (
+  function: Function,
+  arguments: [Sample; 3],
+  amount: Thousands,
+) {
+  written = Sample.called(function, arguments[0], arguments[1], arguments[2]).written(each("", " "))
+  if not written.contains("earnings") { return }
+
+  ending = each("", ".50", "%")
+  expect complaint(written.replace("earnings", "{amount}{ending}")) == "accepted"
+  expect complaint(written.replace("earnings", "{amount.with_commas()}{ending}")) != "accepted"
+}
