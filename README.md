@@ -57,6 +57,9 @@ comparisons (`< <= = <> >= >`, which give 1 or 0), and the functions `min`, `max
 `and`, `or`, `floor`, `ceil` and `round`. Its arithmetic is exact. If a program's rate changed, make
 the rate a fact, with a change that was reported on the day it happened.
 
+Write 1200 with no comma. `max(0, earnings - 1,200)` is refused, since its second comma could be
+read in two ways. A comma with a space after it always parts two arguments.
+
 ## How a review works
 
 1. **Recalculate.** Each month's awards are worked out in dependency order from the true facts. An

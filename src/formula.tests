@@ -83,6 +83,19 @@ test "rounding to a number of places is refused, and not taken for rounding to a
   expect complaint("{word}(1.234, 2)") == "1: {word} takes 1 argument"
 }
 
+test "a comma that could mark thousands is refused, and any other parts two arguments" {
+  expect complaint("max(0, earnings - 1,200)").starts_with("20: this comma may be part of a number")
+  expect complaint("min(999,000.5)").starts_with("8: this comma may be part of a number")
+  expect complaint("if(1, 1,200, 0)") == "1: if takes 3 arguments"
+
+  expect value_of("max(1, 200)") == 200 and value_of("max(1 ,200)") == 200
+  expect value_of("max(0,200)") == 200 and value_of("min(1000,200)") == 200
+  expect value_of("max(1,20)") == 20 and value_of("max(1,2000)") == 2000
+  expect value_of("max(1.5,200)") == 200 and value_of("max(5%,200)") == 200
+  expect value_of("min(earnings,200)") == 200 and complaint("min(tier2,200)") == "accepted"
+  expect value_of("if(children>1,200,100)") == 100
+}
+
 test "a name may have capitals, digits and underscores" {
   expect parse("SNAP + snap * _Tier2").names == Set.of(["SNAP", "snap", "_Tier2"])
 }
@@ -158,6 +171,14 @@ fn Sample.precedence(self) -> Int {
   }
 }
 
+const symbols = ascii_set(" (),%+-*/<>=")
+
+// With a bare comma between them, these would look like one number, which is refused.
+fn would_join(left: Str, right: Str) -> Bool {
+  left.split_in(symbols).last()?.to_int() is some(1..=999)
+    and right.cut('.').0.split_in(symbols).first()?.to_int() is some(100..=999)
+}
+
 // Adds parentheses only if the sample binds less tightly than `needed`.
 fn Sample.written(self, gap: Str, needed: Int = 0) -> Text {
   level = @precedence()
@@ -179,7 +200,13 @@ fn Sample.written(self, gap: Str, needed: Int = 0) -> Text {
     }
     :called(function, a, b, c) => {
       arguments = arguments_of(function, [a, b, c]).map(argument => argument.written(gap))
-      [spelled_function(function), "(", arguments.join("{gap},{gap}"), ")"]
+      var list = arguments[0]
+      for next in arguments[1..] {
+        needs_space = gap == "" and function != :choose and would_join(list, next)
+        list.add(if needs_space { ", {next}" } else { "{gap},{gap}{next}" })
+      }
+
+      [spelled_function(function), "(", list, ")"]
     }
   }
 
