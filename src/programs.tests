@@ -46,6 +46,11 @@ test "a mistake names its formula" {
     == "the award of cash is too large to be money in 2026-01"
 }
 
+test "a mistake past a formula's first line gives the line too" {
+  expect complaint([("cash", "450\n  + * earnings")])
+    == "the award of cash, line 2, column 5: expected a number or a name"
+}
+
 test "an unknown name is refused however deep it is, before it can be used" {
   expect awards([("cash", "-".repeat(27) + "d")]) fails :unknown_name(_, "d")
 }
