@@ -25,7 +25,10 @@ pub Problem is Shown {
     match self {
       :bad_name(name) => "\"{name}\" isn't a name: use letters, digits and _, with no digit first"
       :repeated_name(name) => "more than one fact or program is named {name}"
-      :bad_formula(formula, error) => "{formula}, column {error.column}: {error.message}"
+      :bad_formula(formula, error) => {
+        line = if error.line > 1 { "line {error.line}, " } else { "" }
+        "{formula}, {line}column {error.column}: {error.message}"
+      }
       :unknown_name(formula, name) => "{formula} uses {name}, which isn't a fact or a program"
       :circular_programs(names) => "awards depend on themselves in a circle: {names.join(", ")}"
       :division_by_zero(formula, month) => "{formula} divides by zero in {month}"
