@@ -11,7 +11,7 @@ arrears, offsets, waived sums and a recovery schedule.
     tmp/main --json < examples/new-job.json
 
 It exits with 1 if the case is refused, 2 if it can't be read or an option is wrong, and 3 if the
-output was lost.
+output was lost. A reader that closes the pipe ends it with 141.
 
 In the example, a job that began in January is reported in March and processed in May. Cash was
 overpaid by 1,600, which also made food 320 too low. The agency's 800 is waived, the food arrears
@@ -49,7 +49,7 @@ Start from [examples/new-job.json](examples/new-job.json). Money has at most two
 | `recovery.first_month`, `last_month` | When deductions may be made. They start after the last payment. |
 | `recovery.protected_minimum` | A formula for the monthly income that the household must keep. |
 | `recovery.other_income` | A formula for its income besides the awards, which are added for you. |
-| `recovery.max_deductions` | By program, a formula for the most to deduct in a month. One that's left out gives nothing. |
+| `recovery.max_deductions` | By program, a formula for the largest sum to deduct in a month, such as `25% * cash`. One that's left out gives nothing. |
 | `recovery.max_direct_payment` | A formula for the most that the household pays from its pocket in a month. 0 if left out. |
 
 A formula has numbers (`12.5`, `30%`), the names of facts and programs, `+ - * /`, parentheses,
@@ -100,7 +100,9 @@ and under the types `Line` and `Installment`.
 - A month has at most one installment. It's from `first_month` to `last_month`, and after every payment.
 - An installment lists the awards, other income and protected minimum that the case's formulas give
   for its month. Its deductions never take that income below that minimum, and no source gives more
-  than its cap, or a program more than its award.
+  than its cap, or a program more than its award. That income is a forecast, from the corrected
+  awards and the facts on the assessment day. A household that's still paid its old awards, or loses
+  income later in the month, can be left with less (see NOTES.md).
 
 **Accounts**
 - For each program, the overpaid sum equals its offsets, scheduled deductions and waivers, and the
@@ -119,8 +121,10 @@ of Stet's own libraries, and say nothing about a case that's refused or a run th
 - Reading formulas. Generated ones are written out and read back.
 - Which cases are refused, such as those with a circle of awards or a division by zero, and that
   the others are accepted.
-- The order of the lines, and the order in which sources and debts are taken.
+- The order of the lines, the order in which sources and debts are taken, and that a debt is
+  recovered as early as it can be.
 - Reading and writing JSON, the printed tables and the exit codes.
+- That another program can add the library and call it.
 
 The tests include a comparison with an independent model on generated cases, and an audit of a very
 large case in test/large.py.
