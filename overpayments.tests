@@ -199,3 +199,71 @@ test "a case may run from the first day of the calendar to the last" {
   case.blame.report_within_days = Int.max_value()
   expect review(case).accounts[0].waived.agency_delay == 1600
 }
+
+// Gives each installment as its month, its awards, its other income, its deductions and what's
+// left.
+fn schedule_of(case: Case) -> List<Text> {
+  review(case).schedule.map(installment => {
+    awards = ["cash", "food", "housing"].map(name => short(installment.awards[name])).join("/")
+    taken = installment.deductions.map(deduction => {
+      source = if deduction.from is :program(name) { name } else { "direct" }
+      "{source} {short(deduction.amount)}"
+    })
+
+    income = installment.other_income + installment.awards.values().sum()
+    left = income - installment.deductions.sum(deduction => deduction.amount)
+    other = short(installment.other_income)
+    "{installment.month}: {awards} + {other} - {taken.join(" - ")} = {short(left)}"
+  })
+}
+
+fn short(sum: Money) -> Text { sum.text().without_trailing_zeros() }
+
+fn with_third_child(processed: Str) -> Case {
+  var case = example()
+  case.recovery.protected_minimum = "2100"
+  case.changes.push(Change {
+    fact: "children",
+    value: 3,
+    happened: day("05-10"),
+    reported: day("05-12"),
+    processed: day(processed),
+  })
+
+  case
+}
+
+test "until a birth is processed, the minimum is kept on the old awards" {
+  expect schedule_of(with_third_child(processed: "11-20")) == [
+    "2026-07: 250/375/550 + 1000 - cash 62.5 - food 12.5 = 2100",
+    "2026-08: 250/375/550 + 1000 - cash 62.5 - food 12.5 = 2100",
+    "2026-09: 250/375/550 + 1000 - cash 62.5 - food 12.5 = 2100",
+    "2026-10: 250/375/550 + 1000 - cash 62.5 - food 12.5 = 2100",
+    "2026-11: 250/375/550 + 1000 - cash 62.5 - food 12.5 = 2100",
+    "2026-12: 350/445/530 + 1000 - cash 87.5 - food 17.5 = 2220",
+  ]
+}
+
+test "a change that's processed on the assessment day is in payment that month" {
+  expect schedule_of(with_third_child(processed: "11-01")) == [
+    "2026-07: 250/375/550 + 1000 - cash 62.5 - food 12.5 = 2100",
+    "2026-08: 250/375/550 + 1000 - cash 62.5 - food 12.5 = 2100",
+    "2026-09: 250/375/550 + 1000 - cash 62.5 - food 12.5 = 2100",
+    "2026-10: 250/375/550 + 1000 - cash 62.5 - food 12.5 = 2100",
+    "2026-11: 350/445/530 + 1000 - cash 87.5 - food 66.75 = 2170.75",
+    "2026-12: 350/445/530 + 1000 - cash 25.75 = 2299.25",
+  ]
+}
+
+test "a cap holds on the award in payment, even when the corrected awards are shown" {
+  var case = example()
+  case.recovery.protected_minimum = "1500"
+  case.changes[0].processed = none
+  expect schedule_of(case) == [
+    "2026-07: 250/375/550 + 1000 - cash 62.5 - food 44.25 = 2068.25",
+    "2026-08: 250/375/550 + 1000 - cash 62.5 - food 44.25 = 2068.25",
+    "2026-09: 250/375/550 + 1000 - cash 62.5 - food 44.25 = 2068.25",
+    "2026-10: 250/375/550 + 1000 - cash 62.5 - food 44.25 = 2068.25",
+    "2026-11: 250/375/550 + 1000 - cash 53 = 2122",
+  ]
+}
