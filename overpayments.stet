@@ -239,9 +239,14 @@ pub fn review(case: Case) -> Review fails Problem {
     }
   }
 
-  // An installment keeps the minimum that it lists, and this says that it lists the right one.
+  // Whichever awards the household is paid, it keeps its minimum and no source passes its cap.
   claim if succeeds {
     every installment in result.schedule { case.plan().allows(installment) }
+  }
+
+  // An installment never shows more income above the minimum than the household may really have.
+  claim if succeeds {
+    every installment in result.schedule { case.plan().is_shown_at_its_lowest(installment) }
   }
 
   rulebook = Rulebook.new(case.programs, case.facts)

@@ -264,21 +264,41 @@ fn World.story(self) -> List<Text> {
   story
 }
 
-fn World.recover(self, month: Int, edit owed: [Int; 5], edit story: List<Text>) {
-  awards = @awards(@day_in(month), _ => true)
-  income = 100 * @fact(:earnings, @day_in(month), _ => true) + awards.sum()
+// One way that a month may turn out, in cents.
+data Outlook { awards: List<Int>, earned: Int, minimum: Int, caps: [Int; 6] }
+
+fn Outlook.room(self) -> Int { @earned + @awards.sum() - @minimum }
+
+fn World.outlook(self, awards: List<Int>, day: Int) -> Outlook {
+  earned = 100 * @fact(:earnings, day, _ => true)
+  income = earned + awards.sum()
   minimum = if @spare is some(spare) { max(0, income - 100 * spare) } else { 10_000 * @minimum }
 
-  var funds = [0; 6]
-  funds[pocket] = 100 * @direct
+  var caps = [0; 6]
+  caps[pocket] = 100 * @direct
   for at, award in awards {
-    funds[at] = min(award, (@benefits[at].max_deduction else 0) * award / 7)
+    caps[at] = min(award, (@benefits[at].max_deduction else 0) * award / 7)
+  }
+
+  Outlook { awards, earned, minimum, caps }
+}
+
+fn World.recover(self, month: Int, edit owed: [Int; 5], edit story: List<Text>) {
+  assessed = @day_in(month)
+  corrected = @awards(assessed, _ => true)
+  in_payment = @awards(assessed, event => @is_processed(event, assessed))
+
+  var shown = @outlook(corrected, assessed), funds = [Int.max_value(); 6]
+  for awards in [corrected, in_payment] {
+    outlook = @outlook(awards, assessed)
+    for source, cap in outlook.caps { funds[source] = min(funds[source], cap) }
+    if outlook.room() < shown.room() { shown = outlook }
   }
 
   owed_before = owed.sum()
-  _ = @repay(funds, edit owed, income - minimum, "{month_of(month)}", edit story)
+  _ = @repay(funds, edit owed, shown.room(), "{month_of(month)}", edit story)
   if owed.sum() < owed_before {
-    story.push("{month_of(month)} has {income}, keeps {minimum}")
+    story.push("{month_of(month)} has {shown.awards} and {shown.earned}, keeps {shown.minimum}")
   }
 }
 
@@ -297,9 +317,9 @@ fn story_of(outcome: Review) -> List<Text> {
   for offset in outcome.offsets { story.push(describe("offset", offset)) }
   for installment in outcome.schedule {
     for each in installment.deductions { story.push(describe("{installment.month}", each)) }
-    income = installment.other_income + installment.awards.values().sum()
-    minimum = installment.protected_minimum
-    story.push("{installment.month} has {income.units}, keeps {minimum.units}")
+    awards = names.filter_map(name => installment.awards.get(name)?.units)
+    (earned, minimum) = (installment.other_income.units, installment.protected_minimum.units)
+    story.push("{installment.month} has {awards} and {earned}, keeps {minimum}")
   }
 
   for account in outcome.accounts {

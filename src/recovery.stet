@@ -1,12 +1,12 @@
 // Schedules the recovery of debts, month by month, from income above the protected minimum.
 import json { Json }
-import time { YearMonth }
+import time { Date, YearMonth }
 import ./formula { Scope, cents }
-import ./household { History, Record }
+import ./household { Change, History, Record }
 import ./ledger { AssessmentDay, assessed_on }
 import ./money { Amount, Money, excess }
 import ./problem { Problem }
-import ./programs { Assessment, Program, Rule, Rulebook, are_due }
+import ./programs { Assessment, Facts, Program, Rule, Rulebook, are_due }
 import ./transfers {
   Debts, Funds, Route, Source, Transfer, balance, collect, repaid_to, taken_from,
 }
@@ -23,12 +23,16 @@ pub data Terms {
 
 pub Terms is Json
 
-// These three say what the terms come to in a month, in cents.
+// These four say what the terms come to in one reading of a month, in cents.
 spec fn Terms.minimum_in(self, scope: Scope) -> Int {
   max(cents(@protected_minimum, scope, :ceiling), 0)
 }
 
 spec fn Terms.other_income_in(self, scope: Scope) -> Int { cents(@other_income, scope, :floor) }
+
+spec fn Terms.spare_in(self, scope: Scope) -> Int {
+  @other_income_in(scope) + scope.awards.values().sum(award => award.units) - @minimum_in(scope)
+}
 
 spec fn Terms.cap_in(self, scope: Scope, source: Source) -> Int {
   :program(name) = source else return max(cents(@max_direct_payment, scope, :floor), 0)
@@ -44,33 +48,70 @@ pub spec data Plan {
   assessment_day: AssessmentDay,
 }
 
-// `scope` has the month's true facts, and the awards that are due on them.
-spec fn Plan.foresees(self, month: YearMonth, scope: Scope) -> Bool {
-  opaque
-  @record.has_facts(scope.facts, assessed_on(month, @assessment_day), _ => true)
-    and are_due(scope, @programs)
+// Until the agency has processed a change, the household may be paid either set of awards.
+type AwardSet = corrected | in_payment
+
+spec fn AwardSet.counts(self, change: Change, day: Date) -> Bool {
+  self is :corrected or (change.processed is some(processed) and processed <= day)
 }
 
-// The installment lists the month's real awards, income and minimum, and keeps within its caps.
-pub spec fn Plan.allows(self, installment: Installment) -> Bool {
-  any scope: Scope {
-    @foresees(installment.month, scope) and installment.follows(@terms, scope)
+// `awards` are due on the month's assessment day, from the changes that the set counts.
+spec fn Plan.has_awards(self, awards: Map<Text, Amount>, month: YearMonth, set: AwardSet) -> Bool {
+  opaque
+  day = assessed_on(month, @assessment_day)
+  any facts: Facts {
+    @record.has_facts(facts, day, change => set.counts(change, day))
+      and are_due(Scope { facts, awards }, @programs)
   }
 }
 
-spec fn Installment.follows(self, terms: Terms, scope: Scope) -> Bool {
+// `scope` has one set of the month's awards, and its true facts.
+spec fn Plan.is_reading(self, scope: Scope, month: YearMonth, set: AwardSet) -> Bool {
+  @has_awards(scope.awards, month, set)
+    and @record.has_facts(scope.facts, assessed_on(month, @assessment_day), _ => true)
+}
+
+spec fn Plan.in_every_reading(self, month: YearMonth, holds: fn(Scope) -> Bool) -> Bool {
+  every set: AwardSet {
+    any scope: Scope { @is_reading(scope, month, set) and holds(scope) }
+  }
+}
+
+spec fn Plan.in_some_reading(self, month: YearMonth, holds: fn(Scope) -> Bool) -> Bool {
+  any set: AwardSet {
+    any scope: Scope { @is_reading(scope, month, set) and holds(scope) }
+  }
+}
+
+// In every reading of its month, the installment keeps the minimum and is within every cap.
+pub spec fn Plan.allows(self, installment: Installment) -> Bool {
+  @in_every_reading(installment.month, scope => @terms.allows(scope, installment.deductions))
+}
+
+spec fn Terms.allows(self, scope: Scope, deductions: [Transfer]) -> Bool {
+  deductions.sum(deduction => deduction.amount.units) <= @spare_in(scope)
+    and every source: Source { taken_from(deductions, source) <= @cap_in(scope, source) }
+}
+
+// The installment lists a reading of its month, and no other has less income above its minimum.
+pub spec fn Plan.is_shown_at_its_lowest(self, installment: Installment) -> Bool {
+  @in_some_reading(installment.month, scope => installment.lists(@terms, scope))
+    and @in_every_reading(installment.month, scope => installment.spare() <= @terms.spare_in(scope))
+}
+
+spec fn Installment.lists(self, terms: Terms, scope: Scope) -> Bool {
   identical(@awards, scope.awards)
     and @other_income.units == terms.other_income_in(scope)
     and @protected_minimum.units == terms.minimum_in(scope)
-    and every source: Source {
-      taken_from(@deductions, source) <= terms.cap_in(scope, source)
-    }
+}
+
+spec fn Installment.spare(self) -> Int {
+  @other_income.units + @awards.values().sum(award => award.units) - @protected_minimum.units
 }
 
 // After these deductions, the household is down to its minimum or `source` has given all it may.
 spec fn Terms.is_full(self, scope: Scope, deductions: [Transfer], source: Source) -> Bool {
-  income = @other_income_in(scope) + scope.awards.values().sum(award => award.units)
-  income - deductions.sum(deduction => deduction.amount.units) <= @minimum_in(scope)
+  deductions.sum(deduction => deduction.amount.units) >= @spare_in(scope)
     or taken_from(deductions, source) == @cap_in(scope, source)
 }
 
@@ -81,12 +122,11 @@ pub spec fn Plan.has_no_room(
   month: YearMonth,
   source: Source,
 ) -> Bool {
-  any scope: Scope {
-    @foresees(month, scope)
-      and (@terms.is_full(scope, [], source) or any installment in installments {
-        installment.month == month and @terms.is_full(scope, installment.deductions, source)
-      })
-  }
+  @in_some_reading(month, scope => @terms.is_full(scope, [], source))
+    or any installment in installments {
+      installment.month == month
+        and @in_some_reading(month, scope => @terms.is_full(scope, installment.deductions, source))
+    }
 }
 
 // One month of the schedule.
@@ -167,7 +207,9 @@ fn next_installment(
   edit debts: Debts,
 ) -> Installment? {
   claim if succeeds and result is some(installment) {
-    installment.month == assessment.month and installment.follows(limits.terms, assessment.scope())
+    installment.month == assessment.month
+      and installment.lists(limits.terms, assessment.scope())
+      and limits.terms.allows(assessment.scope(), installment.deductions)
   }
 
   claim if succeeds {
@@ -246,6 +288,10 @@ pub fn schedule(
   }
 
   claim if succeeds {
+    every installment in result { plan.is_shown_at_its_lowest(installment) }
+  }
+
+  claim if succeeds {
     every program: Text {
       balance(debts, program).units + scheduled_for(result, program)
         == balance(old debts, program).units
@@ -295,7 +341,7 @@ pub fn schedule(
 
     if debts.all((_, owed) => owed == 0) { break }
     assessment = rulebook.assess(history.true_facts(assessed_on(month, assessment_day)), month)
-    prove plan.foresees(month, assessment.scope())
+    prove plan.is_reading(assessment.scope(), month, :corrected)
     if next_installment(limits, assessment, routes, edit debts) is some(installment) {
       installments.push(installment)
     }
