@@ -22,6 +22,10 @@ pub data BlameRules {
 pub Change is Json
 pub BlameRules is Json
 
+pub fn Change.is_processed_by(self, day: Date) -> Bool {
+  @processed is some(processed) and days_between(processed, day) >= 0
+}
+
 // The ways that a household is in the clear over a change, for an award that's set on `day`.
 pub spec fn BlameRules.excuses(self, change: Change, day: Date) -> Bool {
   days_between(change.happened, change.reported) <= @report_within_days
@@ -41,7 +45,7 @@ pub fn BlameRules.blames_household(self, change: Change, day: Date) -> Bool {
   @is_late(change)
     and days_between(change.happened, day) >= 0
     and days_between(change.reported, day) < @agency_grace_days
-    and not (change.processed is some(processed) and days_between(processed, day) >= 0)
+    and not change.is_processed_by(day)
 }
 
 // A household as the caseworker gave it.
@@ -129,6 +133,13 @@ pub fn History.agency_facts(self, day: Date, rules: BlameRules) -> Facts {
   claim @record().has_facts(result, day, change => rules.excuses(change, day))
 
   @facts_on(day, change => not rules.blames_household(change, day))
+}
+
+// Returns the facts that the agency pays on: those of the changes that it has processed by `day`.
+pub fn History.processed_facts(self, day: Date) -> Facts {
+  claim @record().has_facts(result, day, change => change.is_processed_by(day))
+
+  @facts_on(day, change => change.is_processed_by(day))
 }
 
 fn History.facts_on(self, day: Date, counts: pure fn(Change) -> Bool) -> Facts {

@@ -34,7 +34,7 @@ pub type Rulebook {
   }
   claim every name, _ in @awards { is_program(@programs, name) }
 
-// A household's facts in one month, and the awards that follow from them.
+// A household's facts and awards in one month, which are all that a formula may use.
 pub type Assessment {
   pub readonly month: YearMonth,
   facts: ProofOnly<Facts>,
@@ -172,6 +172,16 @@ pub fn Rulebook.assess(self, facts: Facts, month: YearMonth) -> Assessment {
   }
 
   Assessment { month, facts: proof_only(facts), values, awards }
+}
+
+// Keeps the awards as they were set, and puts other facts beside them.
+pub fn Assessment.with_facts(self, facts: Facts) -> Assessment {
+  claim result.month == @month and identical(result.scope(), Scope { facts, awards: @awards })
+
+  var values = Map<Text, Fraction>()
+  for name, fact in facts { values[name] = Fraction.from_decimal(fact) }
+  for name, award in @awards { values[name] = Fraction.from_decimal<Money>(award) }
+  Assessment { month: @month, facts: proof_only(facts), values, awards: @awards }
 }
 
 pub fn Assessment.evaluate(self, rule: Rule, rounding: Rounding) -> Money {

@@ -1,4 +1,7 @@
 // Schedules the recovery of debts, month by month, from income above the protected minimum.
+//
+// A reading is one way that a month may turn out: the corrected awards or those in payment, with
+// the true facts. A month's deductions have to be within the limits of all of its readings.
 import json { Json }
 import time { Date, YearMonth }
 import ./formula { Scope, cents }
@@ -129,7 +132,8 @@ pub spec fn Plan.has_no_room(
     }
 }
 
-// One month of the schedule.
+// One month of the schedule. Its awards, income and minimum are those of the reading that has the
+// least to spare.
 pub type Installment {
   pub readonly month: YearMonth,
   pub readonly awards: Map<Text, Amount>,
@@ -175,7 +179,7 @@ fn Limits.new(terms: Terms, rulebook: Rulebook) -> Limits {
   }
 }
 
-// Returns the most that each source may give this month.
+// Returns the most that each source may give in one reading of a month.
 fn Limits.funds(self, assessment: Assessment) -> Funds {
   claim if succeeds {
     every source: Source {
@@ -199,44 +203,88 @@ fn Limits.funds(self, assessment: Assessment) -> Funds {
   funds
 }
 
-// Returns none if nothing can be recovered this month.
+// Returns the most that each source may give in every one of the readings.
+fn Limits.lowest_funds(self, readings: [Assessment]) -> Funds {
+  require not readings.is_empty()
+
+  var lowest = @funds(readings[0])
+  for reading in readings[1..] {
+    funds = @funds(reading)
+    for source, edit cap in lowest { cap = min(cap, balance(funds, source)) }
+  }
+
+  lowest
+}
+
+// What the household has to live on in one reading of a month.
+data Budget {
+  awards: Map<Text, Amount>,
+  other_income: Money,
+  protected_minimum: Amount,
+  spare: Amount,  // the income above the minimum
+}
+
+fn Limits.budget(self, reading: Assessment) -> Budget {
+  // Every fraction of a cent is rounded in the household's favor.
+  protected_minimum = excess(reading.evaluate(@protected_minimum, :ceiling), 0)
+  other_income = reading.evaluate(@other_income, :floor)
+  awarded = money.total(reading.awards.values()) else fail Problem.totals_too_large
+  income = other_income.checked_add(awarded) else fail Problem.totals_too_large
+  spare = excess(income, protected_minimum)
+  Budget { awards: reading.awards, other_income, protected_minimum, spare }
+}
+
+// Returns the ways that the month may turn out, with the corrected awards first.
+fn readings_of(
+  month: YearMonth,
+  rulebook: Rulebook,
+  history: History,
+  assessment_day: AssessmentDay,
+) -> List<Assessment> {
+  day = assessed_on(month, assessment_day)
+  facts = history.true_facts(day)
+  corrected = rulebook.assess(facts, month)
+  in_payment = rulebook.assess(history.processed_facts(day), month)
+  [corrected, in_payment.with_facts(facts)]
+}
+
+// Returns none if nothing can be recovered this month. Of the readings that have the least to
+// spare, the installment shows the first.
 fn next_installment(
   limits: Limits,
-  assessment: Assessment,
+  month: YearMonth,
+  readings: [Assessment],
   routes: [Route],
   edit debts: Debts,
 ) -> Installment? {
+  require not readings.is_empty()
+
   claim if succeeds and result is some(installment) {
-    installment.month == assessment.month
-      and installment.lists(limits.terms, assessment.scope())
-      and limits.terms.allows(assessment.scope(), installment.deductions)
+    installment.month == month
+      and (any reading in readings { installment.lists(limits.terms, reading.scope()) })
+      and every reading in readings {
+        limits.terms.allows(reading.scope(), installment.deductions)
+          and installment.spare() <= limits.terms.spare_in(reading.scope())
+      }
   }
 
   claim if succeeds {
     deductions = if result is some(installment) { installment.deductions } else { [] }
     every route in routes {
-      balance(debts, route.to) == 0
-        or limits.terms.is_full(assessment.scope(), deductions, route.from)
+      balance(debts, route.to) == 0 or any reading in readings {
+        limits.terms.is_full(reading.scope(), deductions, route.from)
+      }
     }
   }
 
-  // Every fraction of a cent is rounded in the household's favor.
-  protected_minimum = excess(assessment.evaluate(limits.protected_minimum, :ceiling), 0)
-  other_income = assessment.evaluate(limits.other_income, :floor)
-  awarded = money.total(assessment.awards.values()) else fail Problem.totals_too_large
-  income = other_income.checked_add(awarded) else fail Problem.totals_too_large
+  budgets = readings.map(reading => limits.budget(reading))
+  Budget { awards, other_income, protected_minimum, spare } =
+    budgets.min_by(budget => budget.spare) else panic("there is a reading")
 
-  var funds = limits.funds(assessment)
-  deductions = collect(routes, edit funds, edit debts, limit: excess(income, protected_minimum))
+  var funds = limits.lowest_funds(readings)
+  deductions = collect(routes, edit funds, edit debts, limit: spare)
   if deductions.is_empty() { return none }
-
-  Installment {
-    month: assessment.month,
-    awards: assessment.awards,
-    other_income,
-    protected_minimum,
-    deductions,
-  }
+  Installment { month, awards, other_income, protected_minimum, deductions }
 }
 
 // This is in cents.
@@ -340,9 +388,8 @@ pub fn schedule(
     }
 
     if debts.all((_, owed) => owed == 0) { break }
-    assessment = rulebook.assess(history.true_facts(assessed_on(month, assessment_day)), month)
-    prove plan.is_reading(assessment.scope(), month, :corrected)
-    if next_installment(limits, assessment, routes, edit debts) is some(installment) {
+    readings = readings_of(month, rulebook, history, assessment_day)
+    if next_installment(limits, month, readings, routes, edit debts) is some(installment) {
       installments.push(installment)
     }
   }

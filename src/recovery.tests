@@ -88,3 +88,26 @@ test "terms that make no sense are refused" {
   terms.max_deductions["earnings"] = "1"
   expect recovered(terms) fails :unknown_program("earnings")
 }
+
+test "nothing is deducted from an award that isn't being paid yet" {
+  var terms = usual_terms()
+  terms.max_deductions["cash"] = "60"
+  job = earnings(900, "01-01", "01-01", "01-01")
+  expect recovered(terms, [job, earnings(0, "06-01", "06-01", "08-02")])
+    == "9: 60.00, 10: 60.00, left 30.00"
+}
+
+test "the awards in payment are read with the true facts, and not the processed ones" {
+  // Cash is still 100, but the earnings of 500 have gone.
+  changes = [earnings(500, "01-01", "01-01", "01-01"), earnings(0, "06-01", "06-01")]
+  expect recovered(Terms { ..usual_terms(), protected_minimum: "296" }, changes)
+    == "7: 4.00, 8: 4.00, 9: 4.00, 10: 4.00, left 134.00"
+}
+
+test "a division by zero is refused even if it's only on the awards in payment" {
+  changes = [earnings(900, "01-01", "01-01", "01-01"), earnings(0, "06-01", "06-01")]
+  expect recovered(
+    Terms { ..usual_terms(), max_direct_payment: "1 / cash" },
+    changes,
+  ) fails :division_by_zero("the largest direct payment", _)
+}
