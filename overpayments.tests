@@ -267,3 +267,49 @@ test "a cap holds on the award in payment, even when the corrected awards are sh
     "2026-11: 250/375/550 + 1000 - cash 53 = 2122",
   ]
 }
+
+// A change that's reported and processed before recovery begins.
+fn foreseen(fact: Str, value: Fact, happens: Str) -> Change {
+  Change { fact, value, happened: day(happens), reported: day("06-20"), processed: day("06-25") }
+}
+
+fn example_with(changes: [Change]) -> Case {
+  var case = example()
+  case.changes.extend(changes)
+  case
+}
+
+test "nothing is deducted in the month that a job ends" {
+  result = review(example_with([foreseen("earnings", 0, "07-02")]))
+  expect result.schedule.is_empty() and result.accounts[0].waived.unrecoverable == 480
+}
+
+test "a fall in income on a month's last day stands for all of it" {
+  expect schedule_of(example_with([foreseen("earnings", 950, "07-31")])) == [
+    "2026-07: 250/375/550 + 950 - cash 45 = 2080",
+    "2026-08: 275/370/555 + 950 - cash 68.75 - food 1.25 = 2080",
+    "2026-09: 275/370/555 + 950 - cash 68.75 - food 1.25 = 2080",
+    "2026-10: 275/370/555 + 950 - cash 68.75 - food 1.25 = 2080",
+    "2026-11: 275/370/555 + 950 - cash 68.75 - food 1.25 = 2080",
+    "2026-12: 275/370/555 + 950 - cash 68.75 - food 1.25 = 2080",
+    "2027-01: 275/370/555 + 950 - cash 68.75 - food 1.25 = 2080",
+    "2027-02: 275/370/555 + 950 - cash 15 = 2135",
+  ]
+}
+
+test "a month with a gap in earnings is left out, and recovery goes on after it" {
+  gap = [foreseen("earnings", 0, "08-10"), foreseen("earnings", 1000, "08-20")]
+  expect schedule_of(example_with(gap)) == [
+    "2026-07: 250/375/550 + 1000 - cash 62.5 - food 32.5 = 2080",
+    "2026-09: 250/375/550 + 1000 - cash 62.5 - food 32.5 = 2080",
+    "2026-10: 250/375/550 + 1000 - cash 62.5 - food 32.5 = 2080",
+    "2026-11: 250/375/550 + 1000 - cash 62.5 - food 32.5 = 2080",
+    "2026-12: 250/375/550 + 1000 - cash 62.5 - food 32.5 = 2080",
+    "2027-01: 250/375/550 + 1000 - cash 5 = 2170",
+  ]
+}
+
+test "a minimum that rises after the assessment day is kept that month" {
+  result = review(Case { ..example_with([foreseen("children", 3, "07-20")]), assessment_day: 15 })
+  expect result.schedule.is_empty() and result.accounts[0].waived.unrecoverable == 480
+}
