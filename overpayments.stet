@@ -239,7 +239,7 @@ pub fn review(case: Case) -> Review fails Problem {
     }
   }
 
-  // Whichever awards the household is paid, it keeps its minimum and no source passes its cap.
+  // On every day, and on either set of awards, the minimum is kept and no source passes its cap.
   claim if succeeds {
     every installment in result.schedule { case.plan().allows(installment) }
   }

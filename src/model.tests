@@ -68,8 +68,10 @@ pub data World {
   pause: Pause,  // months between the last payment and recovery
   term: Term,
   minimum: Level,
-  spare: Wait?,  // if given, the minimum is this far below the income, so that it often binds
+  spare: Wait?,      // if given, the minimum is this far below the income, so that it often binds
+  keeps_rent: Bool,  // the minimum is higher by a tenth of the rent
   direct: Wait,
+  direct_share: Percent,  // of the rent, on top of `direct`
 }
 
 const pocket = 5  // the source that comes after the benefits
@@ -157,6 +159,7 @@ pub fn World.case(self) -> Case {
   }
 
   income = "earnings + {names[..@size()].join(" + ")}"
+  minimum = @spare.map(spare => "{income} - {spare}") else "{100 * @minimum}"
   Case {
     programs: @listed().map(at => Program { name: names[at], award: @formula(at) }),
     assessment_day: @assessment_day,
@@ -166,10 +169,10 @@ pub fn World.case(self) -> Case {
     recovery: Terms {
       first_month: month_of(@first_recovery()),
       last_month: month_of(@first_recovery() + @term - 1),
-      protected_minimum: @spare.map(spare => "{income} - {spare}") else "{100 * @minimum}",
+      protected_minimum: if @keeps_rent { "{minimum} + rent / 10" } else { minimum },
       other_income: "earnings",
       max_deductions,
-      max_direct_payment: "{@direct}",
+      max_direct_payment: "{@direct} + {@direct_share}% * rent",
     },
     facts: Map.of_pairs([("earnings", Fact(100 * @earnings)), ("rent", Fact(100 * @rent))]),
     changes: @events.map(event => Change {
@@ -270,17 +273,18 @@ data Outlook { awards: List<Int>, earned: Int, minimum: Int, caps: [Int; 6] }
 fn Outlook.room(self) -> Int { @earned + @awards.sum() - @minimum }
 
 fn World.outlook(self, awards: List<Int>, day: Int) -> Outlook {
-  earned = 100 * @fact(:earnings, day, _ => true)
+  (earned, rent) = (100 * @fact(:earnings, day, _ => true), @fact(:rent, day, _ => true))
   income = earned + awards.sum()
-  minimum = if @spare is some(spare) { max(0, income - 100 * spare) } else { 10_000 * @minimum }
+  var minimum = if @spare is some(spare) { income - 100 * spare } else { 10_000 * @minimum }
+  if @keeps_rent { minimum += 10 * rent }
 
   var caps = [0; 6]
-  caps[pocket] = 100 * @direct
+  caps[pocket] = 100 * @direct + @direct_share * rent
   for at, award in awards {
     caps[at] = min(award, (@benefits[at].max_deduction else 0) * award / 7)
   }
 
-  Outlook { awards, earned, minimum, caps }
+  Outlook { awards, earned, minimum: max(0, minimum), caps }
 }
 
 fn World.recover(self, month: Int, edit owed: [Int; 5], edit story: List<Text>) {
@@ -288,11 +292,14 @@ fn World.recover(self, month: Int, edit owed: [Int; 5], edit story: List<Text>) 
   corrected = @awards(assessed, _ => true)
   in_payment = @awards(assessed, event => @is_processed(event, assessed))
 
-  var shown = @outlook(corrected, assessed), funds = [Int.max_value(); 6]
+  first = month_lengths[..month].sum()
+  var shown = @outlook(corrected, first), funds = [Int.max_value(); 6]
   for awards in [corrected, in_payment] {
-    outlook = @outlook(awards, assessed)
-    for source, cap in outlook.caps { funds[source] = min(funds[source], cap) }
-    if outlook.room() < shown.room() { shown = outlook }
+    for day in first..first + month_lengths[month] {
+      outlook = @outlook(awards, day)
+      for source, cap in outlook.caps { funds[source] = min(funds[source], cap) }
+      if outlook.room() < shown.room() { shown = outlook }
+    }
   }
 
   owed_before = owed.sum()
@@ -377,6 +384,17 @@ pub fn World.with_late_job(take self, wage: Level) -> World {
   self
 }
 
+// Few generated changes happen while a debt is being recovered. This moves them all there.
+fn World.with_unsettled_recovery(take self, wage: Level) -> World {
+  events = replace(edit @events, [])
+  var world = @with_late_job(wage)
+  for event in events {
+    world.events.push(Event { ..event, month: world.first_recovery() + event.month % world.term })
+  }
+
+  world
+}
+
 fn expect_as_modeled(world: World) {
   if world.has_conflict() {
     expect review(world.case()) fails :conflicting_changes(_, _)
@@ -392,4 +410,8 @@ test "a review matches the model" (world: World) { expect_as_modeled(world) }
 
 test "so does one with several debts to recover" (world: World, wage: Level) {
   expect_as_modeled(world.with_late_job(wage))
+}
+
+test "so does one whose household changes during recovery" (world: World, wage: Level) {
+  expect_as_modeled(world.with_unsettled_recovery(wage))
 }

@@ -68,21 +68,27 @@ spec fn Plan.has_awards(self, awards: Map<Text, Amount>, month: YearMonth, set: 
   }
 }
 
-// `scope` has one set of the month's awards, and its true facts.
-spec fn Plan.is_reading(self, scope: Scope, month: YearMonth, set: AwardSet) -> Bool {
-  @has_awards(scope.awards, month, set)
-    and @record.has_facts(scope.facts, assessed_on(month, @assessment_day), _ => true)
+// `scope` has one set of the month's awards, and the facts that are true on `day`.
+spec fn Plan.is_reading(self, scope: Scope, month: YearMonth, set: AwardSet, day: Date) -> Bool {
+  @has_awards(scope.awards, month, set) and @record.has_facts(scope.facts, day, _ => true)
 }
 
 spec fn Plan.in_every_reading(self, month: YearMonth, holds: fn(Scope) -> Bool) -> Bool {
   every set: AwardSet {
-    any scope: Scope { @is_reading(scope, month, set) and holds(scope) }
+    every day: Date {
+      if day.year_month() == month {
+        any scope: Scope { @is_reading(scope, month, set, day) and holds(scope) }
+      }
+    }
   }
 }
 
 spec fn Plan.in_some_reading(self, month: YearMonth, holds: fn(Scope) -> Bool) -> Bool {
   any set: AwardSet {
-    any scope: Scope { @is_reading(scope, month, set) and holds(scope) }
+    any day: Date {
+      day.year_month() == month
+        and any scope: Scope { @is_reading(scope, month, set, day) and holds(scope) }
+    }
   }
 }
 
