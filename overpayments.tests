@@ -313,3 +313,41 @@ test "a minimum that rises after the assessment day is kept that month" {
   result = review(Case { ..example_with([foreseen("children", 3, "07-20")]), assessment_day: 15 })
   expect result.schedule.is_empty() and result.accounts[0].waived.unrecoverable == 480
 }
+
+test "a low day before the assessment day counts too" {
+  gap = [foreseen("earnings", 0, "06-28"), foreseen("earnings", 1000, "07-02")]
+  expect review(Case { ..example_with(gap), assessment_day: 15 }).schedule[0].month == month(8)
+}
+
+test "a tie shows the corrected awards, and then the earliest day" {
+  var case = example_with([foreseen("earnings", 900, "07-10"), foreseen("earnings", 1100, "07-20")])
+  case.changes[0].processed = none
+  case.recovery.protected_minimum = "earnings + cash + food + housing - 10"
+  expect schedule_of(case)[0] == "2026-07: 250/375/550 + 1000 - cash 10 = 2165"
+
+  // The corrected awards on July 20 tie with those in payment on July 1.
+  case.recovery.protected_minimum += " - if(or(cash = 650, earnings = 1100), 0, 1)"
+  expect schedule_of(case)[0] == "2026-07: 250/375/550 + 1100 - cash 10 = 2265"
+}
+
+test "each cap is at its own lowest, on whichever day that is" {
+  var case = example_with([foreseen("rent", 700, "07-10"), foreseen("rent", 900, "07-20")])
+  case.recovery.max_deductions["cash"] = "rent / 100"
+  case.recovery.max_direct_payment = "20 - rent / 100"
+  case.recovery.max_deductions["food"] = "if(rent = 800, 3, 50)"
+  expect schedule_of(case)[0] == "2026-07: 250/375/550 + 1000 - cash 7 - food 3 - direct 11 = 2154"
+}
+
+test "a division by zero on any day is refused, unless the debt was repaid before that month" {
+  var case = example_with([foreseen("earnings", 0, "12-10"), foreseen("earnings", 1000, "12-11")])
+  case.recovery.max_direct_payment = "0 / earnings"
+  expect complaint(case) == "the largest direct payment divides by zero in 2026-12"
+  case.recovery.protected_minimum = "2000"
+  expect complaint(case) == "accepted"
+}
+
+test "an award isn't worked out again for a later day, so it can't divide by zero there" {
+  var case = example_with([foreseen("rent", 0, "07-10"), foreseen("rent", 800, "07-11")])
+  case.programs[2].award += " + 0 / rent"
+  expect schedule_of(case) == schedule_of(example())
+}

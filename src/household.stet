@@ -1,6 +1,6 @@
 // A household's changes over time, and who is to blame while one hasn't been acted on.
 import json { Json }
-import time { Date, days_between }
+import time { Date, YearMonth, days_between }
 import ./problem { Problem }
 import ./programs { Fact, Facts }
 
@@ -125,6 +125,27 @@ pub fn History.true_facts(self, day: Date) -> Facts {
   claim @record().has_facts(result, day, _ => true)
 
   @facts_on(day, _ => true)
+}
+
+// Returns what was really true on the month's first day, and then on each later day of it that has
+// a change.
+pub fn History.true_facts_in(self, month: YearMonth) -> List<Facts> {
+  var spells = List<Facts>(), facts = @starting_facts, since = month.first_day()
+  last_day = month.last_day()
+  for change in @changes {
+    if change.happened > last_day { break }
+
+    // A day's facts are only known once all of its changes have been made.
+    if change.happened > since {
+      spells.push(facts)
+      since = change.happened
+    }
+
+    facts[change.fact] = change.value
+  }
+
+  spells.push(facts)
+  spells
 }
 
 // Returns the facts that the agency answers for on `day`: the true ones, without the changes that

@@ -1,4 +1,4 @@
-import ./helpers { day, earnings }
+import ./helpers { day, earnings, month }
 
 const rules = BlameRules { report_within_days: 10 }
 
@@ -43,6 +43,20 @@ test "a later report corrects an earlier one, and is blamed only for the correct
   past = history([earnings(900, "02-01", "05-15"), earnings(700, "02-01", "02-03")])
   expect past.true_facts(day("03-01"))["earnings"] == 900
   expect past.agency_facts(day("03-01"), rules)["earnings"] == 700
+}
+
+test "a month has the facts of each of its days, and none that were corrected or came later" {
+  past = history([
+    earnings(1, "01-31", "01-01"),
+    earnings(2, "02-01", "01-01"),
+    earnings(3, "02-10", "01-01"),
+    earnings(4, "02-10", "01-02"),
+    earnings(5, "02-28", "01-01"),
+    earnings(6, "03-01", "01-01"),
+  ])
+  expect past.true_facts_in(month(1)).map(facts => facts["earnings"]) == [0, 1]
+  expect past.true_facts_in(month(2)).map(facts => facts["earnings"]) == [2, 4, 5]
+  expect past.true_facts_in(month(4)).map(facts => facts["earnings"]) == [6]
 }
 
 test "changes that make no sense are refused" {

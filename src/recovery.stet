@@ -1,7 +1,7 @@
 // Schedules the recovery of debts, month by month, from income above the protected minimum.
 //
 // A reading is one way that a month may turn out: the corrected awards or those in payment, with
-// the true facts. A month's deductions have to be within the limits of all of its readings.
+// the true facts of any one of its days. Its deductions have to keep to the limits of all of them.
 import json { Json }
 import time { Date, YearMonth }
 import ./formula { Scope, cents }
@@ -240,7 +240,7 @@ fn Limits.budget(self, reading: Assessment) -> Budget {
   Budget { awards: reading.awards, other_income, protected_minimum, spare }
 }
 
-// Returns the ways that the month may turn out, with the corrected awards first.
+// Returns the ways that the month may turn out: the corrected awards first, and each set by day.
 fn readings_of(
   month: YearMonth,
   rulebook: Rulebook,
@@ -248,10 +248,11 @@ fn readings_of(
   assessment_day: AssessmentDay,
 ) -> List<Assessment> {
   day = assessed_on(month, assessment_day)
-  facts = history.true_facts(day)
-  corrected = rulebook.assess(facts, month)
+  corrected = rulebook.assess(history.true_facts(day), month)
   in_payment = rulebook.assess(history.processed_facts(day), month)
-  [corrected, in_payment.with_facts(facts)]
+  spells = history.true_facts_in(month)
+  spells.map(facts => corrected.with_facts(facts))
+    + spells.map(facts => in_payment.with_facts(facts))
 }
 
 // Returns none if nothing can be recovered this month. Of the readings that have the least to
