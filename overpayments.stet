@@ -3,6 +3,7 @@ pub module
 
 import json { Json }
 import time { YearMonth, days_between }
+import ./src/forecast { Forecast }
 import ./src/household { History, Record }
 import ./src/ledger
 import ./src/money
@@ -130,7 +131,8 @@ spec fn offsets_all_it_may(accounts: [Account], sharing: [Sharing]) -> Bool {
 spec fn Case.record(self) -> Record { Record { starting_facts: @facts, changes: @changes } }
 
 spec fn Case.plan(self) -> Plan {
-  Plan { terms: @recovery, programs: @programs, record: @record(), assessment_day: @assessment_day }
+  forecast = Forecast { programs: @programs, record: @record(), assessment_day: @assessment_day }
+  Plan { terms: @recovery, forecast }
 }
 
 // No month of recovery had room for another cent from any source that may repay `program`.

@@ -1,15 +1,14 @@
-// Schedules the recovery of debts, month by month, from income above the protected minimum.
-//
-// A reading is one way that a month may turn out: the corrected awards or those in payment, with
-// the true facts of any one of its days. Its deductions have to keep to the limits of all of them.
+// Schedules the recovery of debts, month by month, from income above the protected minimum. Each
+// month's deductions have to keep to the limits of all of its readings (see forecast.stet).
 import json { Json }
-import time { Date, YearMonth }
+import time { YearMonth }
+import ./forecast { Forecast, readings_of }
 import ./formula { Scope, cents }
-import ./household { Change, History, Record }
-import ./ledger { AssessmentDay, assessed_on }
+import ./household { History }
+import ./ledger { AssessmentDay }
 import ./money { Amount, Money, excess }
 import ./problem { Problem }
-import ./programs { Assessment, Facts, Program, Rule, Rulebook, are_due }
+import ./programs { Assessment, Rule, Rulebook }
 import ./transfers {
   Debts, Funds, Route, Source, Transfer, balance, collect, repaid_to, taken_from,
 }
@@ -44,57 +43,14 @@ spec fn Terms.cap_in(self, scope: Scope, source: Source) -> Int {
 }
 
 // The parts of a case that a schedule is worked out from.
-pub spec data Plan {
-  terms: Terms,
-  programs: [Program],
-  record: Record,
-  assessment_day: AssessmentDay,
-}
-
-// Until the agency has processed a change, the household may be paid either set of awards.
-type AwardSet = corrected | in_payment
-
-spec fn AwardSet.counts(self, change: Change, day: Date) -> Bool {
-  self is :corrected or (change.processed is some(processed) and processed <= day)
-}
-
-// `awards` are due on the month's assessment day, from the changes that the set counts.
-spec fn Plan.has_awards(self, awards: Map<Text, Amount>, month: YearMonth, set: AwardSet) -> Bool {
-  opaque
-  day = assessed_on(month, @assessment_day)
-  any facts: Facts {
-    @record.has_facts(facts, day, change => set.counts(change, day))
-      and are_due(Scope { facts, awards }, @programs)
-  }
-}
-
-// `scope` has one set of the month's awards, and the facts that are true on `day`.
-spec fn Plan.is_reading(self, scope: Scope, month: YearMonth, set: AwardSet, day: Date) -> Bool {
-  @has_awards(scope.awards, month, set) and @record.has_facts(scope.facts, day, _ => true)
-}
-
-spec fn Plan.in_every_reading(self, month: YearMonth, holds: fn(Scope) -> Bool) -> Bool {
-  every set: AwardSet {
-    every day: Date {
-      if day.year_month() == month {
-        any scope: Scope { @is_reading(scope, month, set, day) and holds(scope) }
-      }
-    }
-  }
-}
-
-spec fn Plan.in_some_reading(self, month: YearMonth, holds: fn(Scope) -> Bool) -> Bool {
-  any set: AwardSet {
-    any day: Date {
-      day.year_month() == month
-        and any scope: Scope { @is_reading(scope, month, set, day) and holds(scope) }
-    }
-  }
-}
+pub spec data Plan { terms: Terms, forecast: Forecast }
 
 // In every reading of its month, the installment keeps the minimum and is within every cap.
 pub spec fn Plan.allows(self, installment: Installment) -> Bool {
-  @in_every_reading(installment.month, scope => @terms.allows(scope, installment.deductions))
+  @forecast.in_every_reading(
+    installment.month,
+    scope => @terms.allows(scope, installment.deductions),
+  )
 }
 
 spec fn Terms.allows(self, scope: Scope, deductions: [Transfer]) -> Bool {
@@ -104,8 +60,11 @@ spec fn Terms.allows(self, scope: Scope, deductions: [Transfer]) -> Bool {
 
 // The installment lists a reading of its month, and no other has less income above its minimum.
 pub spec fn Plan.is_shown_at_its_lowest(self, installment: Installment) -> Bool {
-  @in_some_reading(installment.month, scope => installment.lists(@terms, scope))
-    and @in_every_reading(installment.month, scope => installment.spare() <= @terms.spare_in(scope))
+  @forecast.in_some_reading(installment.month, scope => installment.lists(@terms, scope))
+    and @forecast.in_every_reading(
+      installment.month,
+      scope => installment.spare() <= @terms.spare_in(scope),
+    )
 }
 
 spec fn Installment.lists(self, terms: Terms, scope: Scope) -> Bool {
@@ -131,10 +90,13 @@ pub spec fn Plan.has_no_room(
   month: YearMonth,
   source: Source,
 ) -> Bool {
-  @in_some_reading(month, scope => @terms.is_full(scope, [], source))
+  @forecast.in_some_reading(month, scope => @terms.is_full(scope, [], source))
     or any installment in installments {
       installment.month == month
-        and @in_some_reading(month, scope => @terms.is_full(scope, installment.deductions, source))
+        and @forecast.in_some_reading(
+          month,
+          scope => @terms.is_full(scope, installment.deductions, source),
+        )
     }
 }
 
@@ -240,21 +202,6 @@ fn Limits.budget(self, reading: Assessment) -> Budget {
   Budget { awards: reading.awards, other_income, protected_minimum, spare }
 }
 
-// Returns the ways that the month may turn out: the corrected awards first, and each set by day.
-fn readings_of(
-  month: YearMonth,
-  rulebook: Rulebook,
-  history: History,
-  assessment_day: AssessmentDay,
-) -> List<Assessment> {
-  day = assessed_on(month, assessment_day)
-  corrected = rulebook.assess(history.true_facts(day), month)
-  in_payment = rulebook.assess(history.processed_facts(day), month)
-  spells = history.true_facts_in(month)
-  spells.map(facts => corrected.with_facts(facts))
-    + spells.map(facts => in_payment.with_facts(facts))
-}
-
 // Returns none if nothing can be recovered this month. Of the readings that have the least to
 // spare, the installment shows the first.
 fn next_installment(
@@ -334,8 +281,12 @@ pub fn schedule(
   routes: [Route],
   edit debts: Debts,
 ) -> List<Installment> {
-  spec plan = Plan { terms, programs: rulebook.programs, record: history.record(), assessment_day }
-  proved require rulebook.fits(plan.record.starting_facts)
+  spec plan = Plan {
+    terms,
+    forecast: Forecast { programs: rulebook.programs, record: history.record(), assessment_day },
+  }
+
+  proved require rulebook.fits(history.record().starting_facts)
 
   claim if succeeds { is_on_time(result, terms) }
   claim if succeeds {
