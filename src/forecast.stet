@@ -40,6 +40,7 @@ spec fn Forecast.is_reading(
   set: AwardSet,
   day: Date,
 ) -> Bool {
+  opaque
   @has_awards(scope.awards, month, set) and @record.has_facts(scope.facts, day, _ => true)
 }
 
@@ -62,6 +63,24 @@ pub spec fn Forecast.in_some_reading(self, month: YearMonth, holds: fn(Scope) ->
   }
 }
 
+// `readings` has every reading of the month, and nothing else.
+pub spec fn Forecast.has_readings(self, readings: [Assessment], month: YearMonth) -> Bool {
+  (every reading in readings {
+    any set: AwardSet {
+      any day: Date {
+        day.year_month() == month and @is_reading(reading.scope(), month, set, day)
+      }
+    }
+  })
+    and every set: AwardSet {
+      every day: Date {
+        if day.year_month() == month {
+          any reading in readings { @is_reading(reading.scope(), month, set, day) }
+        }
+      }
+    }
+}
+
 // Returns the readings of the corrected awards and then of those in payment, each in order of day.
 // Days with no change between them share one.
 pub fn readings_of(
@@ -70,10 +89,63 @@ pub fn readings_of(
   history: History,
   assessment_day: AssessmentDay,
 ) -> List<Assessment> {
-  day = assessed_on(month, assessment_day)
-  corrected = rulebook.assess(history.true_facts(day), month)
-  in_payment = rulebook.assess(history.processed_facts(day), month)
+  spec forecast = Forecast { programs: rulebook.programs, record: history.record(), assessment_day }
+  proved require rulebook.fits(forecast.record.starting_facts)
+
+  claim if succeeds {
+    not result.is_empty() and forecast.has_readings(result, month)
+  }
+
+  assessed = assessed_on(month, assessment_day)
+  corrected = rulebook.assess(history.true_facts(assessed), month)
+  in_payment = rulebook.assess(history.processed_facts(assessed), month)
+  prove forecast.has_awards(corrected.awards, month, :corrected)
+  prove forecast.has_awards(in_payment.awards, month, :in_payment)
   spells = history.true_facts_in(month)
-  spells.map(facts => corrected.with_facts(facts))
-    + spells.map(facts => in_payment.with_facts(facts))
+  on_corrected = spells.map(facts => corrected.with_facts(facts))
+  on_paid = spells.map(facts => in_payment.with_facts(facts))
+  prove every day: Date {
+    every at, facts in spells {
+      if forecast.record.has_facts(facts, day, _ => true) {
+        forecast.is_reading(on_corrected[at].scope(), month, :corrected, day)
+          and forecast.is_reading(on_paid[at].scope(), month, :in_payment, day)
+      }
+    }
+  }
+
+  readings = on_corrected + on_paid
+  prove every day: Date {
+    every at, facts in spells {
+      if forecast.record.has_facts(facts, day, _ => true) {
+        forecast.is_reading(readings[at].scope(), month, :corrected, day)
+          and forecast.is_reading(readings[spells.size + at].scope(), month, :in_payment, day)
+      }
+    }
+  }
+
+  prove every day: Date {
+    if day.year_month() == month {
+      any reading in readings { forecast.is_reading(reading.scope(), month, :corrected, day) }
+    }
+  }
+
+  prove every day: Date {
+    if day.year_month() == month {
+      any reading in readings {
+        forecast.is_reading(reading.scope(), month, :in_payment, day)
+      }
+    }
+  }
+
+  prove every set: AwardSet {
+    every day: Date {
+      if day.year_month() == month {
+        any reading in readings { forecast.is_reading(reading.scope(), month, set, day) }
+      }
+    }
+  } by {
+    cases set
+  }
+
+  readings
 }

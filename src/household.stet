@@ -130,13 +130,50 @@ pub fn History.true_facts(self, day: Date) -> Facts {
 // Returns what was really true on the month's first day, and then on each later day of it that has
 // a change.
 pub fn History.true_facts_in(self, month: YearMonth) -> List<Facts> {
+  claim not result.is_empty()
+  claim every facts in result {
+    any day: Date {
+      day.year_month() == month and @record().has_facts(facts, day, _ => true)
+    }
+  }
+
+  claim every day: Date {
+    if day.year_month() == month {
+      any facts in result { @record().has_facts(facts, day, _ => true) }
+    }
+  }
+
   var spells = List<Facts>(), facts = @starting_facts, since = month.first_day()
   last_day = month.last_day()
-  for change in @changes {
-    if change.happened > last_day { break }
+  for at, change in @changes {
+    invariant since.year_month() == month
+    invariant every done in @changes[..at] { done.happened <= since }
+    invariant Record { starting_facts: @starting_facts, changes: @changes[..at] }.has_facts(
+      facts,
+      since,
+      _ => true,
+    )
+
+    invariant every spell in spells {
+      any day: Date {
+        day.year_month() == month and @record().has_facts(spell, day, _ => true)
+      }
+    }
+
+    invariant every day: Date {
+      if day.year_month() == month and day < since {
+        any spell in spells { @record().has_facts(spell, day, _ => true) }
+      }
+    }
+
+    if change.happened > last_day {
+      proof @lasts_until_next_change(facts, since, at)
+      break
+    }
 
     // A day's facts are only known once all of its changes have been made.
     if change.happened > since {
+      proof @lasts_until_next_change(facts, since, at)
       spells.push(facts)
       since = change.happened
     }
@@ -144,8 +181,46 @@ pub fn History.true_facts_in(self, month: YearMonth) -> List<Facts> {
     facts[change.fact] = change.value
   }
 
+  prove every day: Date {
+    if since <= day <= last_day { @record().has_facts(facts, day, _ => true) }
+  } by {
+    if every change in @changes { change.happened <= last_day } {
+      @lasts_until_next_change(facts, since, @changes.size)
+    }
+  }
+
   spells.push(facts)
   spells
+}
+
+// The facts that the first `count` changes leave stay true until the next one happens.
+proof fn History.lasts_until_next_change(self, facts: Facts, since: Date, count: Int) {
+  require 0 <= count <= @changes.size
+  require every done in @changes[..count] { done.happened <= since }
+  require Record { starting_facts: @starting_facts, changes: @changes[..count] }.has_facts(
+    facts,
+    since,
+    _ => true,
+  )
+
+  claim every day: Date {
+    if since <= day and (count == @changes.size or day < @changes[count].happened) {
+      @record().has_facts(facts, day, _ => true)
+    }
+  } by {
+    prove Record { starting_facts: @starting_facts, changes: @changes[..count] }.has_facts(
+      facts,
+      day,
+      _ => true,
+    )
+    prove every change in @changes[count..] { change.happened > day }
+    prove Record { starting_facts: @starting_facts, changes: @changes }.has_facts(
+      facts,
+      day,
+      _ => true,
+    )
+    prove every change in @changes { @as_given.has(change) }
+  }
 }
 
 // Returns the facts that the agency answers for on `day`: the true ones, without the changes that

@@ -6,7 +6,7 @@ import ./formula { Formula, Scope }
 import ./fraction { Fraction }
 import ./money { Amount, Money, excess }
 import ./problem { Problem }
-import ./ratio { Rounding }
+import ./ratio { Ratio, Rounding }
 
 // Something that's true of a household, such as its earnings or its number of children.
 pub type Fact = Decimal(6)
@@ -136,6 +136,16 @@ fn Rule.new(title: Str, text: Str, known_names: Set<Text>) -> Rule {
   Rule { title, formula: parsed, text: proof_only(text) }
 }
 
+fn values_of(facts: Facts) -> Map<Text, Fraction> {
+  claim every name, value in result {
+    facts.get(name) is some(fact) and value.is_exactly(Ratio.scaled(fact.units, 6))
+  }
+
+  var values = Map<Text, Fraction>()
+  for name, fact in facts { values[name] = Fraction.from_decimal(fact) }
+  values
+}
+
 // `facts` has to have the names that the rulebook was made with.
 pub fn Rulebook.assess(self, facts: Facts, month: YearMonth) -> Assessment {
   claim if succeeds {
@@ -144,9 +154,7 @@ pub fn Rulebook.assess(self, facts: Facts, month: YearMonth) -> Assessment {
 
   claim if succeeds and @fits(facts) { are_due(result.scope(), @programs) }
 
-  var values = Map<Text, Fraction>(), awards = Map<Text, Amount>()
-  for name, fact in facts { values[name] = Fraction.from_decimal(fact) }
-
+  var values = values_of(facts), awards = Map<Text, Amount>()
   for name, rule in @awards {
     invariant Scope { facts, awards }.agrees_with(values)
     invariant every known, _ in values { facts.has(known) or awards.has(known) }
@@ -178,9 +186,15 @@ pub fn Rulebook.assess(self, facts: Facts, month: YearMonth) -> Assessment {
 pub fn Assessment.with_facts(self, facts: Facts) -> Assessment {
   claim result.month == @month and identical(result.scope(), Scope { facts, awards: @awards })
 
-  var values = Map<Text, Fraction>()
-  for name, fact in facts { values[name] = Fraction.from_decimal(fact) }
-  for name, award in @awards { values[name] = Fraction.from_decimal<Money>(award) }
+  var values = values_of(facts)
+  for name, award in @awards {
+    invariant every known, value in values {
+      _rest.has(known) or value.is_exactly(Scope { facts, awards: @awards }.value_of(known))
+    }
+
+    values[name] = Fraction.from_decimal<Money>(award)
+  }
+
   Assessment { month: @month, facts: proof_only(facts), values, awards: @awards }
 }
 

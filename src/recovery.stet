@@ -47,6 +47,7 @@ pub spec data Plan { terms: Terms, forecast: Forecast }
 
 // In every reading of its month, the installment keeps the minimum and is within every cap.
 pub spec fn Plan.allows(self, installment: Installment) -> Bool {
+  opaque
   @forecast.in_every_reading(
     installment.month,
     scope => @terms.allows(scope, installment.deductions),
@@ -60,6 +61,7 @@ spec fn Terms.allows(self, scope: Scope, deductions: [Transfer]) -> Bool {
 
 // The installment lists a reading of its month, and no other has less income above its minimum.
 pub spec fn Plan.is_shown_at_its_lowest(self, installment: Installment) -> Bool {
+  opaque
   @forecast.in_some_reading(installment.month, scope => installment.lists(@terms, scope))
     and @forecast.in_every_reading(
       installment.month,
@@ -83,6 +85,11 @@ spec fn Terms.is_full(self, scope: Scope, deductions: [Transfer], source: Source
     or taken_from(deductions, source) == @cap_in(scope, source)
 }
 
+spec fn Plan.is_full(self, month: YearMonth, deductions: [Transfer], source: Source) -> Bool {
+  opaque
+  @forecast.in_some_reading(month, scope => @terms.is_full(scope, deductions, source))
+}
+
 // The month has no room for another cent from `source`, with its installment or without one.
 pub spec fn Plan.has_no_room(
   self,
@@ -90,14 +97,9 @@ pub spec fn Plan.has_no_room(
   month: YearMonth,
   source: Source,
 ) -> Bool {
-  @forecast.in_some_reading(month, scope => @terms.is_full(scope, [], source))
-    or any installment in installments {
-      installment.month == month
-        and @forecast.in_some_reading(
-          month,
-          scope => @terms.is_full(scope, installment.deductions, source),
-        )
-    }
+  @is_full(month, [], source) or any installment in installments {
+    installment.month == month and @is_full(month, installment.deductions, source)
+  }
 }
 
 // One month of the schedule. Its awards, income and minimum are those of the reading that has the
@@ -175,13 +177,27 @@ fn Limits.funds(self, assessment: Assessment) -> Funds {
 fn Limits.lowest_funds(self, readings: [Assessment]) -> Funds {
   require not readings.is_empty()
 
+  claim if succeeds { @terms.are_lowest(result, readings) }
+
   var lowest = @funds(readings[0])
-  for reading in readings[1..] {
-    funds = @funds(reading)
-    for source, edit cap in lowest { cap = min(cap, balance(funds, source)) }
+  for at in 1..readings.size {
+    invariant @terms.are_lowest(lowest, readings[..at])
+
+    lowest = transfers.lower_of(lowest, @funds(readings[at]))
   }
 
   lowest
+}
+
+spec fn Terms.are_lowest(self, funds: Funds, readings: [Assessment]) -> Bool {
+  every source: Source {
+    (every reading in readings {
+      balance(funds, source).units <= @cap_in(reading.scope(), source)
+    })
+      and any reading in readings {
+        balance(funds, source).units == @cap_in(reading.scope(), source)
+      }
+  }
 }
 
 // What the household has to live on in one reading of a month.
@@ -193,6 +209,13 @@ data Budget {
 }
 
 fn Limits.budget(self, reading: Assessment) -> Budget {
+  claim if succeeds {
+    identical(result.awards, reading.awards)
+      and result.other_income.units == @terms.other_income_in(reading.scope())
+      and result.protected_minimum.units == @terms.minimum_in(reading.scope())
+      and result.spare.units == max(@terms.spare_in(reading.scope()), 0)
+  }
+
   // Every fraction of a cent is rounded in the household's favor.
   protected_minimum = excess(reading.evaluate(@protected_minimum, :ceiling), 0)
   other_income = reading.evaluate(@other_income, :floor)
@@ -229,6 +252,17 @@ fn next_installment(
         limits.terms.is_full(reading.scope(), deductions, route.from)
       }
     }
+  }
+
+  claim if succeeds {
+    deductions = if result is some(installment) { installment.deductions } else { [] }
+    (every program: Text {
+      balance(debts, program).units + repaid_to(deductions, program)
+        == balance(old debts, program).units
+    })
+      and every deduction in deductions {
+        routes.has(Route { from: deduction.from, to: deduction.to })
+      }
   }
 
   budgets = readings.map(reading => limits.budget(reading))
@@ -347,8 +381,29 @@ pub fn schedule(
 
     if debts.all((_, owed) => owed == 0) { break }
     readings = readings_of(month, rulebook, history, assessment_day)
+    spec before = installments
     if next_installment(limits, month, readings, routes, edit debts) is some(installment) {
+      prove plan.allows(installment)
+      prove plan.is_shown_at_its_lowest(installment)
+      prove every route in routes {
+        balance(debts, route.to) == 0 or plan.is_full(month, installment.deductions, route.from)
+      }
+
       installments.push(installment)
+    } else {
+      prove every route in routes {
+        balance(debts, route.to) == 0 or plan.is_full(month, [], route.from)
+      }
+    }
+
+    prove every route in routes {
+      balance(debts, route.to) == 0 or plan.has_no_room(installments, month, route.from)
+    }
+
+    prove every done: YearMonth {
+      every source: Source {
+        if plan.has_no_room(before, done, source) { plan.has_no_room(installments, done, source) }
+      }
     }
   }
 

@@ -39,6 +39,17 @@ pub spec fn taken_from(transfers: [Transfer], source: Source) -> Int {
 // Something that isn't listed has nothing.
 pub fn balance<K: Key>(balances: Map<K, Amount>, key: K) -> Amount { balances.get(key) else 0 }
 
+// Gives each source the lower of its two balances.
+pub fn lower_of(funds: Funds, others: Funds) -> Funds {
+  claim every source: Source {
+    balance(result, source) == min(balance(funds, source), balance(others, source))
+  }
+
+  var lower = Funds()
+  for source, amount in funds { lower[source] = min(amount, balance(others, source)) }
+  lower
+}
+
 // Lists the routes in the order that they're tried: each program's own money, then the sharing as
 // it's listed, and last the household's pocket.
 pub fn permitted_routes(programs: [Text], sharing: [Sharing]) -> List<Route> {
