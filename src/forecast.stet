@@ -101,19 +101,12 @@ pub fn readings_of(
   in_payment = rulebook.assess(history.processed_facts(assessed), month)
   prove forecast.has_awards(corrected.awards, month, :corrected)
   prove forecast.has_awards(in_payment.awards, month, :in_payment)
-  spells = history.true_facts_in(month)
-  on_corrected = spells.map(facts => corrected.with_facts(facts))
-  on_paid = spells.map(facts => in_payment.with_facts(facts))
-  prove every day: Date {
-    every at, facts in spells {
-      if forecast.record.has_facts(facts, day, _ => true) {
-        forecast.is_reading(on_corrected[at].scope(), month, :corrected, day)
-          and forecast.is_reading(on_paid[at].scope(), month, :in_payment, day)
-      }
-    }
-  }
 
-  readings = on_corrected + on_paid
+  spells = history.true_facts_in(month)
+  readings = spells.map(facts => corrected.with_facts(facts))
+    + spells.map(facts => in_payment.with_facts(facts))
+
+  // A day's facts are those of one of the spells, which is listed once with each set of awards.
   prove every day: Date {
     every at, facts in spells {
       if forecast.record.has_facts(facts, day, _ => true) {
@@ -123,20 +116,7 @@ pub fn readings_of(
     }
   }
 
-  prove every day: Date {
-    if day.year_month() == month {
-      any reading in readings { forecast.is_reading(reading.scope(), month, :corrected, day) }
-    }
-  }
-
-  prove every day: Date {
-    if day.year_month() == month {
-      any reading in readings {
-        forecast.is_reading(reading.scope(), month, :in_payment, day)
-      }
-    }
-  }
-
+  // So no reading is missed. The proof is quicker and steadier if it takes one set at a time.
   prove every set: AwardSet {
     every day: Date {
       if day.year_month() == month {

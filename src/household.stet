@@ -128,7 +128,7 @@ pub fn History.true_facts(self, day: Date) -> Facts {
 }
 
 // Returns what was really true on the month's first day, and then on each later day of it that has
-// a change.
+// a change. Each of these spells lasts until the next.
 pub fn History.true_facts_in(self, month: YearMonth) -> List<Facts> {
   claim not result.is_empty()
   claim every facts in result {
@@ -208,18 +208,11 @@ proof fn History.lasts_until_next_change(self, facts: Facts, since: Date, count:
       @record().has_facts(facts, day, _ => true)
     }
   } by {
-    prove Record { starting_facts: @starting_facts, changes: @changes[..count] }.has_facts(
-      facts,
-      day,
-      _ => true,
-    )
-    prove every change in @changes[count..] { change.happened > day }
     prove Record { starting_facts: @starting_facts, changes: @changes }.has_facts(
       facts,
       day,
       _ => true,
     )
-    prove every change in @changes { @as_given.has(change) }
   }
 }
 

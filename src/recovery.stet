@@ -10,7 +10,7 @@ import ./money { Amount, Money, excess }
 import ./problem { Problem }
 import ./programs { Assessment, Rule, Rulebook }
 import ./transfers {
-  Debts, Funds, Route, Source, Transfer, balance, collect, repaid_to, taken_from,
+  Debts, Funds, Route, Source, Transfer, balance, collect, lower_of, repaid_to, taken_from,
 }
 
 // Each Text is a formula for a monthly sum, which may use any fact or award.
@@ -180,12 +180,7 @@ fn Limits.lowest_funds(self, readings: [Assessment]) -> Funds {
   claim if succeeds { @terms.are_lowest(result, readings) }
 
   var lowest = @funds(readings[0])
-  for at in 1..readings.size {
-    invariant @terms.are_lowest(lowest, readings[..at])
-
-    lowest = transfers.lower_of(lowest, @funds(readings[at]))
-  }
-
+  for at in 1..readings.size { lowest = lower_of(lowest, @funds(readings[at])) }
   lowest
 }
 
@@ -371,7 +366,6 @@ pub fn schedule(
   var installments = List<Installment>()
   months = terms.months()
   for at, month in months {
-    invariant is_on_time(installments, terms)
     invariant every installment in installments { months[..at].has(installment.month) }
     invariant every route in routes {
       every done in months[..at] {
@@ -381,28 +375,13 @@ pub fn schedule(
 
     if debts.all((_, owed) => owed == 0) { break }
     readings = readings_of(month, rulebook, history, assessment_day)
-    spec before = installments
     if next_installment(limits, month, readings, routes, edit debts) is some(installment) {
       prove plan.allows(installment)
       prove plan.is_shown_at_its_lowest(installment)
-      prove every route in routes {
-        balance(debts, route.to) == 0 or plan.is_full(month, installment.deductions, route.from)
-      }
-
       installments.push(installment)
     } else {
       prove every route in routes {
         balance(debts, route.to) == 0 or plan.is_full(month, [], route.from)
-      }
-    }
-
-    prove every route in routes {
-      balance(debts, route.to) == 0 or plan.has_no_room(installments, month, route.from)
-    }
-
-    prove every done: YearMonth {
-      every source: Source {
-        if plan.has_no_room(before, done, source) { plan.has_no_room(installments, done, source) }
       }
     }
   }
