@@ -1,6 +1,8 @@
 #!/usr/bin/env python3
 # Runs the built program on a case far larger than a real one, and audits the JSON that it prints:
-# a chain of 50 programs, 50 years of payments, 2,000 changes and 50 years of recovery.
+# a chain of 50 programs, 50 years of payments with 2,000 changes that were never processed, and
+# 50 years of recovery with a change on every day.
+import calendar
 import datetime
 import json
 import math
@@ -31,6 +33,14 @@ def awards_in(month):
     return result
 
 
+def costs_in(month):
+    """Gives each day of a month of recovery its costs, which peak on a different day each month."""
+    year, number = map(int, month.split("-"))
+    days = range(1, calendar.monthrange(year, number)[1] + 1)
+    return {f"{month}-{day:02}": (7 * day + 11 * number + year) % 101 for day in days}
+
+
+recovery = [f"{year}-{month:02}" for year in range(2026, 2076) for month in range(1, 13)]
 case = {
     "programs": [{"name": n, "award": a} for n, a in reversed(list(zip(names, awards)))],
     "blame": {"report_within_days": 10},
@@ -39,14 +49,18 @@ case = {
         "first_month": "2026-01",
         "last_month": "2075-12",
         "protected_minimum": "22000",
-        "other_income": "earnings",
+        "other_income": "earnings - costs",
         "max_deductions": {name: f"1% * {name}" for name in names},
     },
-    "facts": {"earnings": 0},
+    "facts": {"earnings": 0, "costs": 0},
     "changes": [
         {"fact": "earnings", "value": n, "happened": date(9 * n), "reported": date(9 * n + delay)}
         for n in range(2000)
         for delay in [5 if n == 100 else 20000]
+    ] + [
+        {"fact": "costs", "value": costs, "happened": day, "reported": day}
+        for month in recovery
+        for day, costs in costs_in(month).items()
     ],
     "payments": {
         f"{year}-{month:02}": {name: 450 for name in names}
@@ -75,10 +89,20 @@ for line in review["lines"]:
     blamed[line["program"]] += max(line["late_reporting"], 0)
 
 transfers = list(review["offsets"])
+in_payment = awards_in("1976-01")
 for month in review["schedule"]:
-    assert month["awards"] == awards_in(month["month"]) and month["other_income"] == 1999
-    taken = sum(deduction["amount"] for deduction in month["deductions"])
-    assert month["other_income"] + sum(month["awards"].values()) - taken >= 22000
+    corrected = awards_in(month["month"])
+    assert month["awards"] == corrected
+    assert month["other_income"] == 1999 - max(costs_in(month["month"]).values())
+
+    taken = Counter()
+    for deduction in month["deductions"]:
+        taken[deduction["from"]["program"]] += deduction["amount"]
+
+    for paid in corrected, in_payment:
+        assert month["other_income"] + sum(paid.values()) - sum(taken.values()) >= 22000
+        assert all(100 * amount <= paid[source] for source, amount in taken.items())
+
     transfers += month["deductions"]
 
 for transfer in transfers:
