@@ -71,9 +71,30 @@ read in two ways. A comma with a space after it always parts two arguments.
    rest is agency delay, and if it's an overpayment it's waived.
 3. **Offset.** Arrears repay what's recoverable: a program's own debt first, and then others in the
    order of `sharing`. The remaining arrears are payable, whoever caused them.
-4. **Schedule.** Small balances are waived. The rest is deducted each month from the income above
-   the protected minimum, by the same routes, and last by direct payment. What's still owed after
-   the last month is waived as unrecoverable.
+4. **Schedule.** Small balances are waived. The rest is deducted as early as it can be from the
+   income above the protected minimum, by the same routes, and last by direct payment. A month with
+   no room is left out. What's still owed after the last month is waived as unrecoverable.
+
+### What a month has room for
+
+A month of recovery has two sets of awards, both set on its assessment day and never prorated. The
+*corrected* awards follow from the true facts. The awards *in payment* follow from only those changes
+that were also processed on or before that day, so never from one with no `processed` date.
+
+A *reading* of the month is one of those sets, with the true facts of any one day of that calendar
+month. The formulas for the minimum, the other income and the caps are worked out in each reading.
+
+- A month's deductions and direct payments together keep the minimum in every reading.
+- Each source keeps within its cap in every reading, and no program gives more than the lower of its
+  two awards.
+- An installment shows the awards, other income and minimum of the reading with the least income
+  above its minimum, and the tables' "Income left" follows from those. In a tie, it shows the
+  corrected awards, and then the earliest day. A cap may have come from another reading.
+
+**The limit that remains.** The schedule knows only the case's changes and dates. It can't protect a
+household from a change that the case doesn't list, or from being paid anything but one of those two
+sets, so review the case again when something changes. And a low day stands for its whole month: one
+day with no earnings can stop that month's recovery, and what's left at the end is waived.
 
 ## What's proved, and what's tested
 
@@ -98,19 +119,18 @@ and under the types `Line` and `Installment`.
 - Offsets come only from arrears. They and deductions cross between programs only where `sharing`
   allows it.
 - A month has at most one installment. It's from `first_month` to `last_month`, and after every payment.
-- An installment lists the awards, other income and protected minimum that the case's formulas give
-  for its month. Its deductions never take that income below that minimum, and no source gives more
-  than its cap, or a program more than its award. That income is a forecast, from the corrected
-  awards and the facts on the assessment day. A household that's still paid its old awards, or loses
-  income later in the month, can be left with less (see NOTES.md).
+- In every reading of its month, which is every day on either set of awards, an installment keeps the
+  protected minimum. No source gives more than its cap, and no program more than its award.
+- An installment lists the awards, other income and protected minimum of one of those readings, and
+  no other reading has less income above its minimum.
 
 **Accounts**
 - For each program, the overpaid sum equals its offsets, scheduled deductions and waivers, and the
   underpaid sum equals the arrears that are withheld and payable.
 - No arrears are paid out while a debt that they may repay is left.
 - A debt is waived as small if, and only if, all that's left after offsets is within `waive_up_to`.
-- A sum is waived as unrecoverable only if, in every month of recovery, the household had nothing
-  left above its minimum, or every source that may repay the debt had given all of its cap. What
+- A sum is waived as unrecoverable only if, in every month of recovery, one reading had nothing left
+  above its minimum, or every source that may repay the debt had given all of its lowest cap. What
   they gave may have gone to other debts.
 
 **Where the proofs stop.** They start from a `Case` and from the parser's reading of each formula,
@@ -123,6 +143,7 @@ of Stet's own libraries, and say nothing about a case that's refused or a run th
   the others are accepted.
 - The order of the lines, the order in which sources and debts are taken, and that a debt is
   recovered as early as it can be.
+- Which reading an installment shows in a tie.
 - Reading and writing JSON, the printed tables and the exit codes.
 - That another program can add the library and call it.
 
