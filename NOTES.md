@@ -1,7 +1,11 @@
 # Notes
 
 ## Open questions
-None.
+- May a case be reviewed once its recovery has ended? Rule 10 speaks of reviewing from the next
+  month, but a `first_month` after `last_month` has always been refused, and the ticket on `settled`
+  doesn't lift that. It's still refused, since a mistyped `last_month` would otherwise waive a whole
+  debt. For now, the caseworker moves `last_month` too, and lists what was waived as unrecoverable as
+  a write-off, or it's scheduled again.
 
 ## Rules that must always hold
 1. I never pay back an overpayment that the rules blame on the agency.
@@ -9,11 +13,17 @@ None.
 3. Money from one program repays another only if the rules let those two share.
 4. On no day of a month do deductions take me below my protected minimum, whether I'm paid the
    corrected awards or those in payment.
-5. Every cent that I was overpaid is offset, waived or scheduled for recovery, exactly once.
-6. Every cent that I was underpaid is paid to me, or is offset against what I owe.
+5. Every cent that I was overpaid is repaid, offset, waived or scheduled for recovery, exactly once.
+6. Every cent that I was underpaid has been paid to me, is payable, or is offset against what I owe.
 7. A corrected award that counts another program as income counts that program's corrected award.
 8. Nothing is deducted from an award that I'm not being paid, or beyond its cap.
 9. A debt is waived as unrecoverable only if no month had room for more of it under these limits.
+10. Nothing is collected or paid twice. If a review was carried out up to some month and that's all
+    listed, with nothing else changed, reviewing from the next month gives the same offsets, the rest
+    of the same schedule, and no more arrears or refunds to pay.
+11. What a program keeps of my repayments, with its offsets and scheduled deductions, is never more
+    than I'm blamed for.
+12. Every cent that I repaid is credited or refunded, exactly once.
 
 ## Other rules
 - A difference that's nobody's fault is the agency's, and isn't recovered. That includes a wrong
@@ -26,6 +36,10 @@ None.
 - Routes are taken in the order of `sharing`, which is the caseworker's to choose, even if another
   order would recover more.
 - A debt that's left after the last month is waived.
+- Only a repayment's month is checked, and it is even if the amount is 0. Any other settled entry
+  counts whatever its month, so a refund may be dated before the repayment that it gives back.
+- A case is refused if one program's settled entries of one kind add up to more than can be counted,
+  even if most of that would lapse or has been refunded.
 - A month's award isn't prorated. If the month is shorter than the assessment day, its last day is used.
 - A month that isn't in `payments` isn't reviewed.
 - Of two changes to one fact on one day, the later report corrects the earlier. If they were also
