@@ -10,7 +10,8 @@ import ./src/money
 import ./src/problem
 import ./src/programs { Rulebook }
 import ./src/recovery { Plan, scheduled_for }
-import ./src/transfers { Debts, Funds, balance, is_permitted, repaid_to, taken_from }
+import ./src/settlements
+import ./src/transfers { Debts, Funds, balance, is_permitted, less, repaid_to, taken_from }
 
 // The parts of a Case.
 pub type Program = programs.Program
@@ -23,6 +24,8 @@ pub type Fact = programs.Fact
 pub type Facts = programs.Facts
 pub type Change = household.Change
 pub type Payments = ledger.Payments
+pub type Settlement = settlements.Settlement
+pub type SettlementKind = settlements.Kind
 
 // The parts of a Review, and the reasons why there may be none.
 pub type Line = ledger.Line
@@ -44,7 +47,8 @@ pub data Case {
   recovery: Terms,
   facts: Facts,  // the household before any of the changes
   changes: List<Change>,
-  payments: Payments,
+  payments: Payments,  // the awards before any deductions
+  settled: List<Settlement> = [],
 }
 
 pub data Review {
@@ -54,13 +58,16 @@ pub data Review {
   schedule: List<Installment>,
 }
 
-// What became of one program's overpayments and arrears.
+// What became of one program's overpayments and arrears. The figures that come from `settled` have
+// defaults, so a review that was saved without them can still be read.
 pub data Account {
   program: Text,
   overpaid: Amount,
+  repaid: Amount = 0,
   offset: Amount,
   scheduled: Amount,
   waived: Waived,
+  refund_due: Amount = 0,  // repayments beyond what the household is blamed for
   arrears: Amount,
   arrears_withheld: Amount,
   arrears_payable: Amount,
@@ -256,6 +263,7 @@ pub fn review(case: Case) -> Review fails Problem {
   names = case.programs.map(program => program.name)
   routes = transfers.permitted_routes(names, case.sharing)
   check_terms(case, rulebook)
+  settlements.check(case.settled, rulebook, case.recovery.first_month)
 
   lines = ledger.recalculate(rulebook, history, case.payments, case.blame, case.assessment_day)
   overpaid = total_by_program(lines, line => line.overpaid())
@@ -287,7 +295,11 @@ pub fn review(case: Case) -> Review fails Problem {
     balance(arrears, program).units == sum_for(lines, program, line => max(line.due - line.paid, 0))
   }
 
-  var payable = as_funds(arrears), after_offsets = recoverable
+  repayments = settlements.net_repayments(case.settled)
+  outstanding = less(recoverable, repayments)
+  refunds_due = less(repayments, recoverable)
+
+  var payable = as_funds(arrears), after_offsets = outstanding
   all_arrears = money.total(arrears.values()) else fail Problem.totals_too_large
   offsets = transfers.collect(routes, edit payable, edit after_offsets, limit: all_arrears)
 
@@ -304,7 +316,9 @@ pub fn review(case: Case) -> Review fails Problem {
     }
   }
 
-  to_schedule = without_small_balances(after_offsets, case.waive_up_to)
+  // What has been settled counts toward the limit, so paying a debt down doesn't make it small.
+  credited = less(recoverable, outstanding)
+  to_schedule = without_small_balances(after_offsets, less(case.waive_up_to, credited))
   var unrecovered = copy to_schedule
   schedule = recovery.schedule(
     case.recovery,
@@ -318,13 +332,15 @@ pub fn review(case: Case) -> Review fails Problem {
   accounts = names.map(program => Account {
     program,
     overpaid: balance(overpaid, program),
-    offset: balance(recoverable, program) - balance(after_offsets, program),
+    repaid: balance(recoverable, program) - balance(outstanding, program),
+    offset: balance(outstanding, program) - balance(after_offsets, program),
     scheduled: balance(to_schedule, program) - balance(unrecovered, program),
     waived: Waived {
       agency_delay: balance(blamed_on_agency, program),
       small_balance: balance(after_offsets, program) - balance(to_schedule, program),
       unrecoverable: balance(unrecovered, program),
     },
+    refund_due: balance(refunds_due, program),
     arrears: balance(arrears, program),
     arrears_withheld: balance(arrears, program) - balance(payable, :program(program)),
     arrears_payable: balance(payable, :program(program)),

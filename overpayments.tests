@@ -351,3 +351,101 @@ test "an award isn't worked out again for a later day, so it can't divide by zer
   case.programs[2].award += " + 0 / rent"
   expect schedule_of(case) == schedule_of(example())
 }
+
+fn entry(kind: SettlementKind, program: Str, amount: Amount, in_month: Int = 9) -> Settlement {
+  Settlement { month: month(in_month), kind, program, amount }
+}
+
+// The example once 95 has been deducted in each of July, August and September.
+fn second_review(more: [Settlement] = []) -> Case {
+  var case = example()
+  case.recovery.first_month = month(10)
+  for number in [7, 8, 9] { case.settled.push(entry(:repayment, "cash", 95, number)) }
+  case.settled.extend(more)
+  case
+}
+
+fn full_months(months: [Str]) -> List<Text> {
+  months.map(name => "{name}: 250/375/550 + 1000 - cash 62.5 - food 32.5 = 2080")
+}
+
+test "a second review schedules only what hasn't been repaid" {
+  cash = review(second_review()).accounts[0]
+  expect cash.repaid == 285 and cash.offset == 320 and cash.scheduled == 195
+  expect cash.refund_due == 0
+  expect schedule_of(second_review())
+    == full_months(["2026-10", "2026-11"]) + ["2026-12: 250/375/550 + 1000 - cash 5 = 2170"]
+}
+
+test "when an appeal is won, the repayments are refunded, and only once" {
+  var case = second_review()
+  case.changes[0].reported = day("01-25")
+  result = review(case)
+  cash = result.accounts[0]
+  expect cash.waived.agency_delay == 1600 and cash.repaid == 0 and cash.refund_due == 285
+  expect result.accounts[1].arrears_payable == 320
+  expect result.offsets.is_empty() and result.schedule.is_empty()
+
+  case.settled.push(entry(:refund, "cash", 285))
+  expect review(case) == review(Case { ..case, settled: [] })
+}
+
+test "repayments are credited before arrears are offset" {
+  var case = second_review()
+  case.changes[0].reported = day("02-20")
+  result = review(case)
+  cash = result.accounts[0]
+  expect cash.repaid == 285 and cash.offset == 115 and cash.refund_due == 0
+  expect result.accounts[1].arrears_payable == 205 and result.schedule.is_empty()
+}
+
+test "paying a debt down doesn't make it small" {
+  var case = second_review()
+  case.waive_up_to["cash"] = 479.99
+  expect review(case) == review(second_review())
+
+  case.waive_up_to["cash"] = 480
+  result = review(case)
+  cash = result.accounts[0]
+  expect cash.waived.small_balance == 195 and cash.repaid == 285 and cash.refund_due == 0
+  expect result.schedule.is_empty()
+}
+
+test "identical entries each count, and a refund may be listed before its repayment" {
+  var case = second_review([entry(:repayment, "cash", 95)])
+  case.settled.insert(0, entry(:refund, "cash", 100, in_month: 1))
+  expect review(case).accounts[0].repaid == 280
+}
+
+test "an entry that makes no sense is refused" {
+  expect complaint(second_review([entry(:repayment, "cash", each(5, 0), in_month: 10)]))
+    == "recovery has to start after 2026-10, which has a repayment"
+  expect complaint(second_review([entry(:repayment, "cash", 5, in_month: 12)]))
+    == "recovery has to start after 2026-12, which has a repayment"
+  expect complaint(second_review([entry(:refund, "cash", 285.01)]))
+    == "cash's refunds total more than its repayments"
+  expect complaint(second_review([entry(:refund, "food", 0.01)]))
+    == "food's refunds total more than its repayments"
+}
+
+test "an entry of any kind needs a known program, and a total that can be counted" {
+  kind = each(SettlementKind.all)
+  expect complaint(second_review([entry(kind, "fuel", 0)])) == `there is no program named "fuel"`
+  huge = entry(kind, "food", Money.units(Int.max_value()))
+  expect review(second_review([huge, entry(kind, "food", 0.01)])) fails :totals_too_large
+}
+
+test "only a repayment has to come before recovery" {
+  kind = each(SettlementKind.all.filter(other => other != :repayment))
+  expect complaint(second_review([entry(kind, "cash", 5, in_month: 10)])) == "accepted"
+}
+
+test "a review that was saved before there was `settled` can still be read" {
+  saved = `{"program": "food", "overpaid": 0, "offset": 0, "scheduled": 0, `
+    + `"waived": {"agency_delay": 0, "small_balance": 0, "unrecoverable": 0}, `
+    + `"arrears": 320, "arrears_withheld": 320, "arrears_payable": 0}`
+  read_back = json.decode_strict<Review>(
+    `{"lines": [], "offsets": [], "schedule": [], "accounts": [` + saved + "]}"
+  )
+  expect read_back.accounts == [review(example()).accounts[1]]
+}

@@ -19,6 +19,8 @@ pub type Problem =
   | totals_too_large
   | recovery_ends_before_it_starts
   | recovery_in_paid_month(month: YearMonth)
+  | repayment_during_recovery(month: YearMonth)
+  | refunds_exceed_repayments(program: Text)
 
 pub Problem is Shown {
   fn text(self) -> Text {
@@ -45,6 +47,10 @@ pub Problem is Shown {
       :totals_too_large => "the sums add up to more than can be counted"
       :recovery_ends_before_it_starts => "recovery's last month is before its first"
       :recovery_in_paid_month(month) => "recovery has to start after {month}, which has been paid"
+      :repayment_during_recovery(month) => {
+        "recovery has to start after {month}, which has a repayment"
+      }
+      :refunds_exceed_repayments(program) => "{program}'s refunds total more than its repayments"
     }
   }
 }

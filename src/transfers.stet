@@ -1,7 +1,7 @@
 // Moves money to debts along the routes that the rules permit. Offsets and monthly deductions both
 // go through here.
 import json { Json }
-import ./money { Amount }
+import ./money { Amount, excess }
 import ./problem { Problem }
 
 // Permission for the arrears and awards of `from` to repay an overpayment of `to`. It's one way.
@@ -48,6 +48,17 @@ pub fn lower_of(funds: Funds, others: Funds) -> Funds {
   var lower = Funds()
   for source, amount in funds { lower[source] = min(amount, balance(others, source)) }
   lower
+}
+
+// Takes each program's credit off its balance, as far as the balance goes.
+pub fn less(balances: Map<Text, Amount>, credits: Map<Text, Amount>) -> Map<Text, Amount> {
+  claim every program: Text {
+    balance(result, program) == max(balance(balances, program) - balance(credits, program), 0)
+  }
+
+  var left = Map<Text, Amount>()
+  for program, amount in balances { left[program] = excess(amount, balance(credits, program)) }
+  left
 }
 
 // Lists the routes in the order that they're tried: each program's own money, then the sharing as

@@ -67,6 +67,33 @@ test "a bad case prints no review, and exits with 1" with scenarios {
   })
 }
 
+fn example_with_entry(fields: Str) -> Text {
+  example().replace(`"payments"`, `"settled": [{` + fields + `}], "payments"`)
+}
+
+const repayment = `"month": "2026-06", "kind": "repayment", "program": "cash", "amount": 95`
+
+test "a settled entry needs all four fields, a known kind and a sum of money" with scenarios {
+  with_tool(() => {
+    printed = run_command("--json", input: example_with_entry(repayment)).stdout
+    expect json.parse(printed).at("accounts").item(0).at("repaid").json() == "95.00"
+
+    for (right, wrong, complaint) in [
+      ("repayment", "offset", `"settled[0].kind": must be`),
+      ("cash", "fuel", `there is no program named "fuel"`),
+      ("95", "-1", "must be at least 0"),
+      ("95", "95.001", "at most 2 digits"),
+      (`"month": "2026-06", `, "", `"settled[0].month": is needed`),
+      (`"kind": "repayment", `, "", `"settled[0].kind": is needed`),
+      (`"program": "cash", `, "", `"settled[0].program": is needed`),
+      (`, "amount": 95`, "", `"settled[0].amount": is needed`),
+    ] {
+      result = run_command("", input: example_with_entry(repayment.replace(right, wrong)))
+      expect result.exit_code == 1 and result.stdout == "" and result.stderr.contains(complaint)
+    }
+  })
+}
+
 test "a missing file exits with 2" with scenarios {
   with_tool(() => {
     expect run_command("x")

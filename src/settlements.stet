@@ -1,0 +1,70 @@
+// What has been settled since an earlier review. Sums count by program, whatever their months.
+import json { Json }
+import time { YearMonth }
+import ./money { Amount }
+import ./problem { Problem }
+import ./programs { Rulebook }
+import ./transfers { balance }
+
+// Offsets move no money, so they aren't among these. Each review works them out afresh.
+pub type Kind =
+  | repayment  // a deduction from any award, or a direct payment, that repaid the program
+  | refund     // repayments that the program gave back
+
+pub data Settlement { month: YearMonth, kind: Kind, program: Text, amount: Amount }
+
+pub Settlement is Json
+
+// Adds up one program's entries of one kind, in cents.
+pub spec fn listed(settled: [Settlement], kind: Kind, program: Text) -> Int {
+  settled.sum(entry => if entry.kind == kind and entry.program == program {
+    entry.amount.units
+  } else {
+    0
+  })
+}
+
+pub fn check(settled: [Settlement], rulebook: Rulebook, first_month: YearMonth) {
+  for entry in settled {
+    if not rulebook.has_program(entry.program) { fail Problem.unknown_program(entry.program) }
+
+    // The schedule could take that month's room a second time.
+    if entry.kind is :repayment and entry.month >= first_month {
+      fail Problem.repayment_during_recovery(entry.month)
+    }
+  }
+}
+
+pub fn totals(settled: [Settlement], kind: Kind) -> Map<Text, Amount> {
+  claim if succeeds {
+    every program: Text {
+      balance(result, program).units == listed(settled, kind, program)
+    }
+  }
+
+  var sums = Map<Text, Amount>()
+  for entry in settled {
+    if entry.kind != kind { continue }
+    sums[entry.program] =
+      balance(sums, entry.program).checked_add(entry.amount) else fail Problem.totals_too_large
+  }
+
+  sums
+}
+
+// Returns each program's repayments less its refunds.
+pub fn net_repayments(settled: [Settlement]) -> Map<Text, Amount> {
+  claim if succeeds {
+    every program: Text {
+      balance(result, program).units
+        == listed(settled, :repayment, program) - listed(settled, :refund, program)
+    }
+  }
+
+  (repayments, refunds) = (totals(settled, :repayment), totals(settled, :refund))
+  for program, refunded in refunds {
+    if refunded > balance(repayments, program) { fail Problem.refunds_exceed_repayments(program) }
+  }
+
+  transfers.less(repayments, refunds)
+}
