@@ -77,6 +77,7 @@ pub data Waived {
   agency_delay: Amount,
   small_balance: Amount,
   unrecoverable: Amount,  // still owed after the last month of recovery
+  written_off: Amount = 0,
 }
 
 pub Case is Json
@@ -296,8 +297,9 @@ pub fn review(case: Case) -> Review fails Problem {
   }
 
   repayments = settlements.net_repayments(case.settled)
-  outstanding = less(recoverable, repayments)
+  after_repayments = less(recoverable, repayments)
   refunds_due = less(repayments, recoverable)
+  outstanding = less(after_repayments, settlements.totals(case.settled, :write_off))
 
   var payable = as_funds(arrears), after_offsets = outstanding
   all_arrears = money.total(arrears.values()) else fail Problem.totals_too_large
@@ -332,13 +334,14 @@ pub fn review(case: Case) -> Review fails Problem {
   accounts = names.map(program => Account {
     program,
     overpaid: balance(overpaid, program),
-    repaid: balance(recoverable, program) - balance(outstanding, program),
+    repaid: balance(recoverable, program) - balance(after_repayments, program),
     offset: balance(outstanding, program) - balance(after_offsets, program),
     scheduled: balance(to_schedule, program) - balance(unrecovered, program),
     waived: Waived {
       agency_delay: balance(blamed_on_agency, program),
       small_balance: balance(after_offsets, program) - balance(to_schedule, program),
       unrecoverable: balance(unrecovered, program),
+      written_off: balance(after_repayments, program) - balance(outstanding, program),
     },
     refund_due: balance(refunds_due, program),
     arrears: balance(arrears, program),

@@ -411,6 +411,29 @@ test "paying a debt down doesn't make it small" {
   expect result.schedule.is_empty()
 }
 
+test "a write-off shortens the schedule" {
+  case = second_review([entry(:write_off, "cash", 100)])
+  cash = review(case).accounts[0]
+  expect cash.waived.written_off == 100 and cash.offset == 320
+  expect schedule_of(case) == full_months(["2026-10"])
+}
+
+test "a write-off beyond what's left lapses, and is never refunded" {
+  result = review(second_review([entry(:write_off, "cash", 600)]))
+  cash = result.accounts[0]
+  expect cash.repaid == 285 and cash.waived.written_off == 515 and cash.refund_due == 0
+  expect result.offsets.is_empty() and result.schedule.is_empty()
+  expect result.accounts[1].arrears_payable == 320
+}
+
+test "writing off part of a debt doesn't make the rest small" {
+  var case = second_review([entry(:write_off, "cash", 100)])
+  case.waive_up_to["cash"] = 479.99
+  expect review(case).accounts[0].waived.small_balance == 0
+  case.waive_up_to["cash"] = 480
+  expect review(case).accounts[0].waived.small_balance == 95
+}
+
 test "identical entries each count, and a refund may be listed before its repayment" {
   var case = second_review([entry(:repayment, "cash", 95)])
   case.settled.insert(0, entry(:refund, "cash", 100, in_month: 1))

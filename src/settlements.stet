@@ -10,6 +10,7 @@ import ./transfers { balance }
 pub type Kind =
   | repayment  // a deduction from any award, or a direct payment, that repaid the program
   | refund     // repayments that the program gave back
+  | write_off  // household debt that the program gave up for good
 
 pub data Settlement { month: YearMonth, kind: Kind, program: Text, amount: Amount }
 
