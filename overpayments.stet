@@ -69,8 +69,10 @@ pub data Account {
   waived: Waived,
   refund_due: Amount = 0,  // repayments beyond what the household is blamed for
   arrears: Amount,
+  arrears_paid: Amount = 0,
   arrears_withheld: Amount,
   arrears_payable: Amount,
+  arrears_excess: Amount = 0,  // paid beyond the arrears by the agency's error, and never recovered
 }
 
 pub data Waived {
@@ -301,8 +303,12 @@ pub fn review(case: Case) -> Review fails Problem {
   refunds_due = less(repayments, recoverable)
   outstanding = less(after_repayments, settlements.totals(case.settled, :write_off))
 
-  var payable = as_funds(arrears), after_offsets = outstanding
-  all_arrears = money.total(arrears.values()) else fail Problem.totals_too_large
+  arrears_payments = settlements.totals(case.settled, :arrears_payment)
+  unpaid = less(arrears, arrears_payments)
+  paid_in_excess = less(arrears_payments, arrears)
+
+  var payable = as_funds(unpaid), after_offsets = outstanding
+  all_arrears = money.total(unpaid.values()) else fail Problem.totals_too_large
   offsets = transfers.collect(routes, edit payable, edit after_offsets, limit: all_arrears)
 
   // The limit never cuts the offsets short, since it's only reached when no arrears are left.
@@ -345,8 +351,10 @@ pub fn review(case: Case) -> Review fails Problem {
     },
     refund_due: balance(refunds_due, program),
     arrears: balance(arrears, program),
-    arrears_withheld: balance(arrears, program) - balance(payable, :program(program)),
+    arrears_paid: balance(arrears, program) - balance(unpaid, program),
+    arrears_withheld: balance(unpaid, program) - balance(payable, :program(program)),
     arrears_payable: balance(payable, :program(program)),
+    arrears_excess: balance(paid_in_excess, program),
   })
 
   prove every account in accounts {

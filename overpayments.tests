@@ -434,6 +434,41 @@ test "writing off part of a debt doesn't make the rest small" {
   expect review(case).accounts[0].waived.small_balance == 95
 }
 
+test "arrears that have been paid out can't be offset" {
+  case = second_review([entry(:arrears_payment, "food", 120)])
+  food = review(case).accounts[1]
+  expect food.arrears_paid == 120 and food.arrears_withheld == 200 and food.arrears_payable == 0
+  expect schedule_of(case)
+    == full_months(["2026-10", "2026-11", "2026-12"])
+      + ["2027-01: 250/375/550 + 1000 - cash 30 = 2145"]
+}
+
+test "arrears that were paid in excess aren't recovered, and don't lessen a refund" {
+  var case = Case { ..second_review([entry(:arrears_payment, "food", 120)]), changes: [] }
+  result = review(case)
+  expect result.accounts.all(account => account.overpaid == 0) and result.schedule.is_empty()
+  expect result.accounts[0].refund_due == 285
+  expect result.accounts[1].arrears_paid == 0 and result.accounts[1].arrears_excess == 120
+
+  case.settled.push(entry(:arrears_payment, "cash", 50))
+  cash = review(case).accounts[0]
+  expect cash.refund_due == 285 and cash.arrears_excess == 50
+}
+
+test "a refund isn't withheld for another debt, even where sharing allows it" {
+  var case =
+    second_review([entry(:repayment, "housing", 200), entry(:arrears_payment, "food", 350)])
+  case.sharing.push(Sharing { from: "housing", to: "cash" })
+  result = review(case)
+  (food, housing) = (result.accounts[1], result.accounts[2])
+  expect housing.repaid == 160 and housing.refund_due == 40 and housing.waived.small_balance == 0
+  expect food.arrears_paid == 320 and food.arrears_excess == 30
+  expect result.offsets.is_empty() and result.accounts[0].scheduled == 515
+  expect schedule_of(case)
+    == full_months(["2026-10", "2026-11", "2026-12", "2027-01", "2027-02"])
+      + ["2027-03: 250/375/550 + 1000 - cash 40 = 2135"]
+}
+
 test "identical entries each count, and a refund may be listed before its repayment" {
   var case = second_review([entry(:repayment, "cash", 95)])
   case.settled.insert(0, entry(:refund, "cash", 100, in_month: 1))

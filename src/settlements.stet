@@ -8,9 +8,10 @@ import ./transfers { balance }
 
 // Offsets move no money, so they aren't among these. Each review works them out afresh.
 pub type Kind =
-  | repayment  // a deduction from any award, or a direct payment, that repaid the program
-  | refund     // repayments that the program gave back
-  | write_off  // household debt that the program gave up for good
+  | repayment        // a deduction from any award, or a direct payment, that repaid the program
+  | refund           // repayments that the program gave back
+  | arrears_payment  // arrears that the program paid out
+  | write_off        // household debt that the program gave up for good
 
 pub data Settlement { month: YearMonth, kind: Kind, program: Text, amount: Amount }
 

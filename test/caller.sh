@@ -28,7 +28,7 @@ cat > src/main.tests <<'STET'
 import time { Date, YearMonth }
 import agency/overpayments {
   Account, AssessmentDay, BlameRules, Change, Days, Fact, Facts, Installment, Line, Money, Payments,
-  Problem, Program, Review, Sharing, Source, Terms, Transfer, Waived,
+  Problem, Program, Review, Settlement, SettlementKind, Sharing, Source, Terms, Transfer, Waived,
 }
 
 fn month(number: Int) -> YearMonth { YearMonth { year: 2026, month: number } }
@@ -78,6 +78,13 @@ test "a case is built by hand, and each part of its review is read" {
   expect outcome.offsets == [Transfer { from: Source.program("food"), to: "cash", amount: 30 }]
   expect installment.deductions == [Transfer { from: Source.direct, to: "cash", amount: 50 }]
   expect json.decode_strict<Review>(json.encode(outcome)) == outcome
+}
+
+test "what has been settled is listed by hand" {
+  paid = Settlement { month: month(2), kind: SettlementKind.repayment, program: "cash", amount: 120 }
+  account = review(Case { ..case_by_hand(), settled: [paid] }).accounts[0]
+  expect account.repaid == 100 and account.refund_due == 20 and account.waived.written_off == 0
+  expect account.arrears_paid == 0 and account.arrears_excess == 0
 }
 
 test "a refusal is told from the others, and is put in words" {
