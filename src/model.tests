@@ -6,6 +6,7 @@ import ./money { Amount, Money }
 import /overpayments { Case, Review, review }
 import ./programs { Fact, Program }
 import ./recovery { Terms }
+import ./settlements { Kind, Settlement }
 import ./transfers { Sharing, Transfer }
 
 type Circumstance = earnings | rent
@@ -73,6 +74,11 @@ pub data World {
   direct: Wait,
   direct_share: Percent,  // of the rent, on top of `direct`
 }
+
+// Its sum is in tens, as many debts are, so that it often matches one exactly.
+pub data Entry { kind: Kind, benefit: Pick, month: Month, tens: Wait, cents: Pause }
+
+fn Entry.amount(self) -> Int { 1000 * @tens + @cents }
 
 const pocket = 5  // the source that comes after the benefits
 
@@ -149,7 +155,7 @@ fn month_of(index: Int) -> YearMonth {
   YearMonth { year: 2027 + (index + 11) / 12, month: (index + 11) % 12 + 1 }
 }
 
-pub fn World.case(self) -> Case {
+pub fn World.case(self, entries: [Entry] = []) -> Case {
   var waive_up_to = Map<Text, Amount>(), max_deductions = Map<Text, Text>()
   for at, benefit in @benefits[..@size()] {
     if benefit.waive_up_to is some(sum) { waive_up_to[names[at]] = Amount(sum) }
@@ -183,6 +189,12 @@ pub fn World.case(self) -> Case {
       processed: event.to_process.map(wait => date(@reported(event) + wait)),
     }),
     payments: @payments(),
+    settled: entries.map(entry => Settlement {
+      month: month_of(entry.month),
+      kind: entry.kind,
+      program: names[entry.benefit % @size()],
+      amount: Money.units(entry.amount()),
+    }),
   }
 }
 
@@ -195,6 +207,37 @@ fn World.payments(self) -> Map<YearMonth, Map<Text, Amount>> {
   }
 
   payments
+}
+
+fn World.total(self, entries: [Entry], kind: Kind, at: Int) -> Int {
+  entries
+    .filter(entry => entry.kind == kind and entry.benefit % @size() == at)
+    .sum(entry => entry.amount())
+}
+
+fn World.refuses(self, entries: [Entry]) -> Bool {
+  entries.any(entry => entry.kind == :repayment and entry.month >= @first_recovery())
+    or @listed().any(at => @total(entries, :refund, at) > @total(entries, :repayment, at))
+}
+
+// Most generated lists would be refused. This moves the repayments to before recovery, and leaves
+// out each refund of more than was repaid.
+pub fn World.acceptable(self, entries: [Entry]) -> List<Entry> {
+  var kept = List<Entry>()
+  for entry in entries {
+    month = if entry.kind == :repayment { entry.month % @first_recovery() } else { entry.month }
+    kept.push(Entry { ..entry, month })
+    if @refuses(kept) { _ = kept.pop() }
+  }
+
+  kept.reversed()
+}
+
+// Takes `cents` off `balance`, and returns the part that it had room for and the part beyond that.
+fn credit(edit balance: Int, cents: Int) -> (Int, Int) {
+  part = min(balance, cents)
+  balance -= part
+  (part, cents - part)
 }
 
 // Takes from `funds` for `owed`, and describes each transfer in `story`.
@@ -221,7 +264,7 @@ fn World.repay(
   funds
 }
 
-fn World.story(self) -> List<Text> {
+fn World.story(self, entries: [Entry]) -> List<Text> {
   var story = List<Text>(), owed = [0; 5], agency = [0; 5], arrears = [0; 6]
   for month in 0..@first_recovery() {
     payday = @payday(month) else continue
@@ -250,10 +293,23 @@ fn World.story(self) -> List<Text> {
 
   story.sort()  // More than one order of a month's lines is right, so `is_in_order` judges that.
 
+  var cleared = [0; 5]
+  var credits: List<Text> = List.filled(5, "")
+  for at in @listed() {
+    kept = @total(entries, :repayment, at) - @total(entries, :refund, at)
+    (repaid, refund) = credit(edit owed[at], kept)
+    (written_off, _) = credit(edit owed[at], @total(entries, :write_off, at))
+    (paid, excess) = credit(edit arrears[at], @total(entries, :arrears_payment, at))
+    cleared[at] = repaid + written_off
+    credits[at] = "{repaid} {refund} {written_off} {paid} {excess}"
+  }
+
   payable = @repay(arrears, edit owed, Int.max_value(), "offset", edit story)
   var small = [0; 5]
   for at, benefit in @benefits {
-    if owed[at] <= 100 * (benefit.waive_up_to else 0) { small[at] = replace(edit owed[at], 0) }
+    if owed[at] + cleared[at] <= 100 * (benefit.waive_up_to else 0) {
+      small[at] = replace(edit owed[at], 0)
+    }
   }
 
   for month in @first_recovery()..@first_recovery() + @term {
@@ -261,7 +317,7 @@ fn World.story(self) -> List<Text> {
   }
 
   for at in @listed() {
-    story.push("{names[at]} {agency[at]} {small[at]} {owed[at]} {payable[at]}")
+    story.push("{names[at]} {agency[at]} {small[at]} {owed[at]} {payable[at]} {credits[at]}")
   }
 
   story
@@ -333,7 +389,16 @@ fn story_of(outcome: Review) -> List<Text> {
     waived = account.waived
     reasons =
       "{waived.agency_delay.units} {waived.small_balance.units} {waived.unrecoverable.units}"
-    story.push("{account.program} {reasons} {account.arrears_payable.units}")
+    credits = [
+      account.repaid,
+      account.refund_due,
+      waived.written_off,
+      account.arrears_paid,
+      account.arrears_excess,
+    ]
+      .map(sum => "{sum.units}")
+      .join(" ")
+    story.push("{account.program} {reasons} {account.arrears_payable.units} {credits}")
   }
 
   story
@@ -395,14 +460,20 @@ fn World.with_unsettled_recovery(take self, wage: Level) -> World {
   world
 }
 
-fn expect_as_modeled(world: World) {
+fn expect_as_modeled(world: World, entries: [Entry] = []) {
   if world.has_conflict() {
-    expect review(world.case()) fails :conflicting_changes(_, _)
+    expect review(world.case(entries)) fails :conflicting_changes(_, _)
     return
   }
 
-  outcome = review(world.case())
-  expect story_of(outcome) == world.story()
+  if world.refuses(entries) {
+    expect review(world.case(entries)) fails :repayment_during_recovery(_)
+      | :refunds_exceed_repayments(_)
+    return
+  }
+
+  outcome = review(world.case(entries))
+  expect story_of(outcome) == world.story(entries)
   expect world.is_in_order(outcome)
 }
 
@@ -414,4 +485,17 @@ test "so does one with several debts to recover" (world: World, wage: Level) {
 
 test "so does one whose household changes during recovery" (world: World, wage: Level) {
   expect_as_modeled(world.with_unsettled_recovery(wage))
+}
+
+test "so does one with settled entries, or it's refused" (world: World, entries: List<Entry>) {
+  expect_as_modeled(world, entries)
+}
+
+test "so does one with debts that are partly settled" (
+  generated: World,
+  wage: Level,
+  entries: List<Entry>,
+) {
+  world = generated.with_late_job(wage)
+  expect_as_modeled(world, world.acceptable(entries))
 }
