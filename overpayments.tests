@@ -469,6 +469,18 @@ test "a refund isn't withheld for another debt, even where sharing allows it" {
       + ["2027-03: 250/375/550 + 1000 - cash 40 = 2135"]
 }
 
+test "once recovery has ended, a review needs a later last month" {
+  var case = second_review()
+  case.recovery.last_month = month(9)
+  expect complaint(case) == "recovery's last month is before its first"
+
+  // The first review waived 195 as unrecoverable, which stays waived only if it's listed.
+  case.recovery.last_month = month(10)
+  expect review(case).accounts[0].scheduled == 95
+  case.settled.push(entry(:write_off, "cash", 195))
+  expect review(case).schedule.is_empty() and review(case).offsets == review(example()).offsets
+}
+
 test "identical entries each count, and a refund may be listed before its repayment" {
   var case = second_review([entry(:repayment, "cash", 95)])
   case.settled.insert(0, entry(:refund, "cash", 100, in_month: 1))
