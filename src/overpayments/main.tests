@@ -3,6 +3,8 @@ import server/scenarios { CommandResult, run_command, start_command }
 
 const example_case: [u8] = embed "../../examples/new-job.json"
 const example_report: [u8] = embed "../../examples/new-job.txt"
+const second_case: [u8] = embed "../../examples/second-review.json"
+const second_report: [u8] = embed "../../examples/second-review.txt"
 
 fn example() -> Text { example_case.utf8_lossy() }
 
@@ -91,6 +93,61 @@ test "a settled entry needs all four fields, a known kind and a sum of money" wi
       result = run_command("", input: example_with_entry(repayment.replace(right, wrong)))
       expect result.exit_code == 1 and result.stdout == "" and result.stderr.contains(complaint)
     }
+  })
+}
+
+test "a second review shows what has been settled" with scenarios {
+  with_tool(() => {
+    expect run_command("", input: second_case.utf8_lossy())
+      == CommandResult { stdout: second_report.utf8_lossy() }
+  })
+}
+
+fn adding(case: Str, kind: Str, program: Str, amount: Int) -> Text {
+  fields = """
+    "month": "2026-09", "kind": "{kind}", "program": "{program}", "amount": {amount}
+    """
+  case.replace(`"settled": [`, `"settled": [{` + fields + "},")
+}
+
+test "once all is refunded, the tables are as if nothing had been settled" with scenarios {
+  with_tool(() => {
+    won = second_case.utf8_lossy().replace("2026-03-16", "2026-01-25")
+    plain = run_command("", input: example().replace("2026-03-16", "2026-01-25"))
+    expect plain.exit_code == 0 and run_command("", input: won) != plain
+    expect run_command("", input: adding(won, "refund", "cash", 285)) == plain
+  })
+}
+
+test "a refund and an excess have rows, though nothing was overpaid or underpaid" with scenarios {
+  with_tool(() => {
+    no_job = second_case.utf8_lossy().replace(`"value": 1000`, `"value": 200`)
+    printed = run_command("", input: adding(no_job, "arrears_payment", "food", 120)).stdout
+    expect printed.contains("""
+      Overpayments
+      None.
+
+      Arrears
+      Program  Underpaid  Already paid  Withheld  To pay  Paid in excess
+      food          0.00          0.00      0.00    0.00          120.00
+
+      Refunds
+      Program  To refund
+      cash        285.00
+
+      Offsets
+      """)
+  })
+}
+
+test "--json has the settled figures even where they're 0" with scenarios {
+  with_tool(() => {
+    printed = json.parse(run_command("--json case.json").stdout)
+    expect printed.at("accounts").item(0).json().replace(" ", "").replace("\n", "")
+      == `{"program":"cash","overpaid":1600.00,"repaid":0.00,"offset":320.00,"scheduled":480.00,`
+        + `"waived":{"agency_delay":800.00,"small_balance":0.00,"unrecoverable":0.00,`
+        + `"written_off":0.00},"refund_due":0.00,"arrears":0.00,"arrears_paid":0.00,`
+        + `"arrears_withheld":0.00,"arrears_payable":0.00,"arrears_excess":0.00}`
   })
 }
 

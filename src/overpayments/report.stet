@@ -3,13 +3,16 @@ import overpayments { Account, Installment, Line, Money, Review, Source, Transfe
 import unicode
 
 pub fn text(review: Review) -> Text {
-  [
+  shows_settled = review.accounts.any(account => has_settled_sums(account))
+  var sections: List<Text> = [
     payments(review.lines),
-    overpayments(review.accounts),
-    arrears(review.accounts),
-    offsets(review.offsets),
-    schedule(review.schedule),
-  ].join("\n")
+    overpayments(review.accounts, shows_settled),
+    arrears(review.accounts, shows_settled),
+  ]
+  if shows_settled { sections.push(refunds(review.accounts)) }
+  sections.push(offsets(review.offsets))
+  sections.push(schedule(review.schedule))
+  sections.join("\n")
 }
 
 fn payments(lines: [Line]) -> Text {
@@ -27,40 +30,72 @@ fn payments(lines: [Line]) -> Text {
   )
 }
 
-fn overpayments(accounts: [Account]) -> Text {
-  rows = accounts
-    .filter(account => account.overpaid > 0)
-    .map(
-      account => row(
-        [account.program],
-        [
-          account.overpaid,
-          account.offset,
-          account.scheduled,
-          account.waived.agency_delay,
-          account.waived.small_balance,
-          account.waived.unrecoverable,
-        ],
-      )
-    )
-  section(
-    "Overpayments",
-    ["Program"],
-    ["Overpaid", "Offset", "Scheduled", "Waived: agency", "Waived: small", "Waived: unrecoverable"],
-    rows,
-  )
+fn has_settled_sums(account: Account) -> Bool {
+  Account { repaid, refund_due, waived, arrears_paid, arrears_excess, .. } = account
+  [repaid, refund_due, waived.written_off, arrears_paid, arrears_excess].any(sum => sum > 0)
 }
 
-fn arrears(accounts: [Account]) -> Text {
+// In the tables of overpayments and arrears, the second and last sums are the settled ones.
+fn shown<T: Copy>(take columns: List<T>, shows_settled: Bool) -> List<T> {
+  if not shows_settled {
+    _ = columns.pop()
+    _ = columns.remove(1)
+  }
+
+  columns
+}
+
+fn overpayments(accounts: [Account], shows_settled: Bool) -> Text {
+  headings: List<Text> = [
+    "Overpaid",
+    "Repaid",
+    "Offset",
+    "Scheduled",
+    "Waived: agency",
+    "Waived: small",
+    "Waived: unrecoverable",
+    "Written off",
+  ]
+  rows = accounts.filter(account => account.overpaid > 0).map(account => {
+    sums: List<Money> = [
+      account.overpaid,
+      account.repaid,
+      account.offset,
+      account.scheduled,
+      account.waived.agency_delay,
+      account.waived.small_balance,
+      account.waived.unrecoverable,
+      account.waived.written_off,
+    ]
+    row([account.program], shown(sums, shows_settled))
+  })
+
+  section("Overpayments", ["Program"], shown(headings, shows_settled), rows)
+}
+
+fn arrears(accounts: [Account], shows_settled: Bool) -> Text {
+  headings: List<Text> = ["Underpaid", "Already paid", "Withheld", "To pay", "Paid in excess"]
   rows = accounts
-    .filter(account => account.arrears > 0)
-    .map(
-      account => row(
-        [account.program],
-        [account.arrears, account.arrears_withheld, account.arrears_payable],
-      )
-    )
-  section("Arrears", ["Program"], ["Underpaid", "Withheld", "To pay"], rows)
+    .filter(account => account.arrears > 0 or account.arrears_excess > 0)
+    .map(account => {
+      sums: List<Money> = [
+        account.arrears,
+        account.arrears_paid,
+        account.arrears_withheld,
+        account.arrears_payable,
+        account.arrears_excess,
+      ]
+      row([account.program], shown(sums, shows_settled))
+    })
+
+  section("Arrears", ["Program"], shown(headings, shows_settled), rows)
+}
+
+fn refunds(accounts: [Account]) -> Text {
+  rows = accounts
+    .filter(account => account.refund_due > 0)
+    .map(account => row([account.program], [account.refund_due]))
+  section("Refunds", ["Program"], ["To refund"], rows)
 }
 
 fn offsets(transfers: [Transfer]) -> Text {

@@ -1,6 +1,6 @@
 // The proofs end at the Review, so this checks that the tables say the same.
 import overpayments { review }
-import ../model { Level, World }
+import ../model { Entry, Level, World }
 
 // Returns each table's rows, without its title and headings, its padding or its commas.
 fn tables(printed: Str) -> List<List<Text>> {
@@ -15,19 +15,31 @@ fn route(transfer: Transfer) -> Text {
 }
 
 fn expected_tables(outcome: Review) -> List<List<Text>> {
-  var overpaid = List<Text>(), underpaid = List<Text>(), deductions = List<Text>()
+  is_plain = outcome.accounts.all(each => {
+    each.repaid + each.refund_due + each.waived.written_off == 0
+      and each.arrears_paid + each.arrears_excess == 0
+  })
+
+  var overpaid = List<Text>(), underpaid = List<Text>(), refunds = List<Text>()
   for account in outcome.accounts {
     Account { program, offset, scheduled, waived, arrears_withheld, arrears_payable, .. } = account
     if account.overpaid != 0 {
       reasons = "{waived.agency_delay} {waived.small_balance} {waived.unrecoverable}"
-      overpaid.push("{program} {account.overpaid} {offset} {scheduled} {reasons}")
+      sums = "{offset} {scheduled} {reasons}"
+      rest = if is_plain { sums } else { "{account.repaid} {sums} {waived.written_off}" }
+      overpaid.push("{program} {account.overpaid} {rest}")
     }
 
-    if account.arrears != 0 {
-      underpaid.push("{program} {account.arrears} {arrears_withheld} {arrears_payable}")
+    if account.arrears + account.arrears_excess != 0 {
+      sums = "{arrears_withheld} {arrears_payable}"
+      rest = if is_plain { sums } else { "{account.arrears_paid} {sums} {account.arrears_excess}" }
+      underpaid.push("{program} {account.arrears} {rest}")
     }
+
+    if account.refund_due != 0 { refunds.push("{program} {account.refund_due}") }
   }
 
+  var deductions = List<Text>()
   for installment in outcome.schedule {
     income = installment.other_income + installment.awards.values().sum()
     for at, deduction in installment.deductions {
@@ -42,7 +54,9 @@ fn expected_tables(outcome: Review) -> List<List<Text>> {
     "{line.month} {line.program} {line.paid} {line.due} {causes}"
   })
 
-  [paid, overpaid, underpaid, outcome.offsets.map(offset => route(offset)), deductions]
+  withheld = outcome.offsets.map(offset => route(offset))
+  if is_plain { return [paid, overpaid, underpaid, withheld, deductions] }
+  [paid, overpaid, underpaid, refunds, withheld, deductions]
 }
 
 test "the tables show each of a review's figures in its place" (generated: World, wage: Level?) {
@@ -50,4 +64,19 @@ test "the tables show each of a review's figures in its place" (generated: World
   if world.has_conflict() { return }
   outcome = review(world.case())
   expect tables(text(outcome)) == expected_tables(outcome)
+}
+
+test "so do those of a case with settled entries" (
+  generated: World,
+  wage: Level,
+  entries: List<Entry>,
+) {
+  world = generated.with_late_job(wage)
+  if world.has_conflict() { return }
+
+  // One entry alone is enough to bring the other columns, unless it has no effect.
+  for chosen in [entries.first_items(1), entries[..]] {
+    outcome = review(world.case(world.acceptable(chosen)))
+    expect tables(text(outcome)) == expected_tables(outcome)
+  }
 }
