@@ -10,7 +10,7 @@ import ./src/money
 import ./src/problem
 import ./src/programs { Rulebook }
 import ./src/recovery { Plan, scheduled_for }
-import ./src/settlements
+import ./src/settlements { listed, net_repaid }
 import ./src/transfers { Debts, Funds, balance, is_permitted, less, repaid_to, taken_from }
 
 // The parts of a Case.
@@ -90,41 +90,76 @@ spec fn sum_for(lines: [Line], program: Text, amount_of: fn(Line) -> Money) -> I
   lines.sum(line => if line.program == program { amount_of(line).units } else { 0 })
 }
 
-// All that's taken back for one program, in cents.
+// All that this review takes back for one program, in cents.
 spec fn recovered(outcome: Review, program: Text) -> Int {
   repaid_to(outcome.offsets, program) + scheduled_for(outcome.schedule, program)
 }
 
-// Every overpaid cent is offset, scheduled or waived, and all of the agency's part is waived.
+// The overpayment of one program that's blamed on late reporting, in cents.
+spec fn blamed(outcome: Review, program: Text) -> Int {
+  sum_for(outcome.lines, program, line => max(line.late_reporting, 0))
+}
+
+// Every overpaid cent is repaid, offset, scheduled or waived, and all of the agency's part is
+// waived.
 spec fn settles_overpayments(outcome: Review, account: Account) -> Bool {
-  Account { program, overpaid, offset, scheduled, waived, .. } = account
+  Account { program, overpaid, repaid, offset, scheduled, waived, .. } = account
   overpaid.units == sum_for(outcome.lines, program, line => max(line.paid - line.due, 0))
     and waived.agency_delay.units
       == sum_for(outcome.lines, program, line => max(line.agency_delay, 0))
     and offset.units == repaid_to(outcome.offsets, program)
     and scheduled.units == scheduled_for(outcome.schedule, program)
     and overpaid
-      == offset + scheduled + waived.agency_delay + waived.small_balance + waived.unrecoverable
+      == repaid
+        + offset
+        + scheduled
+        + waived.agency_delay
+        + waived.small_balance
+        + waived.unrecoverable
+        + waived.written_off
 }
 
-// Every underpaid cent is payable, or is in one of the offsets.
+// Every underpaid cent has been paid, is payable, or is in one of the offsets.
 spec fn settles_arrears(outcome: Review, account: Account) -> Bool {
-  Account { program, arrears, arrears_withheld, arrears_payable, .. } = account
+  Account { program, arrears, arrears_paid, arrears_withheld, arrears_payable, .. } = account
   arrears.units == sum_for(outcome.lines, program, line => max(line.due - line.paid, 0))
     and arrears_withheld.units == taken_from(outcome.offsets, :program(program))
-    and arrears == arrears_withheld + arrears_payable
+    and arrears == arrears_paid + arrears_withheld + arrears_payable
 }
+
+// Repayments come off the household's debt first, and then write-offs, each as far as it goes.
+spec fn credits_debt(outcome: Review, account: Account, settled: [Settlement]) -> Bool {
+  Account { program, repaid, waived, .. } = account
+  debt = blamed(outcome, program)
+  repaid.units == min(net_repaid(settled, program), debt)
+    and waived.written_off.units == min(listed(settled, :write_off, program), debt - repaid.units)
+}
+
+// Arrears payments come off the arrears, and any beyond them are the excess.
+spec fn credits_arrears(account: Account, settled: [Settlement]) -> Bool {
+  paid_out = listed(settled, :arrears_payment, account.program)
+  account.arrears_paid.units == min(paid_out, account.arrears.units)
+    and account.arrears_excess.units == paid_out - account.arrears_paid.units
+}
+
+// The part of a debt that has been repaid or written off, in cents.
+spec fn cleared(account: Account) -> Int { account.repaid.units + account.waived.written_off.units }
 
 // What the household owes a program once the offsets have been made, in cents.
 spec fn owed_after_offsets(account: Account) -> Int {
-  account.overpaid.units - account.waived.agency_delay.units - account.offset.units
+  account.overpaid.units
+    - account.waived.agency_delay.units
+    - cleared(account)
+    - account.offset.units
 }
 
-// A debt is waived as small if, and only if, all that's left of it is within the program's limit.
+// A debt is waived as small if, and only if, all that's left of it is within the program's limit,
+// together with what has been cleared.
 spec fn waives_small_balance(account: Account, waive_up_to: Map<Text, Amount>) -> Bool {
   owed = owed_after_offsets(account)
   limit = waive_up_to.get(account.program) else 0
-  account.waived.small_balance.units == if owed <= limit.units { owed } else { 0 }
+  account.waived.small_balance.units
+    == if owed + cleared(account) <= limit.units { owed } else { 0 }
 }
 
 // No arrears are paid out while a debt that they may repay is still owed.
@@ -136,6 +171,12 @@ spec fn offsets_all_it_may(accounts: [Account], sharing: [Sharing]) -> Bool {
       }
     }
   }
+}
+
+spec fn Case.was_reported_in_time(self) -> Bool {
+  @changes.all(
+    change => days_between(change.happened, change.reported) <= @blame.report_within_days
+  )
 }
 
 spec fn Case.record(self) -> Record { Record { starting_facts: @facts, changes: @changes } }
@@ -177,6 +218,43 @@ pub fn review(case: Case) -> Review fails Problem {
     every account in result.accounts { settles_arrears(result, account) }
   }
 
+  // What has been settled is credited, and no entry is left without an account.
+  claim if succeeds {
+    every account in result.accounts { credits_debt(result, account, case.settled) }
+  }
+
+  claim if succeeds {
+    every account in result.accounts { credits_arrears(account, case.settled) }
+  }
+
+  claim if succeeds {
+    every entry in case.settled { programs.is_program(case.programs, entry.program) }
+  }
+
+  // Every cent that the household repaid is credited or refunded, exactly once.
+  claim if succeeds {
+    every account in result.accounts {
+      account.repaid.units + account.refund_due.units == net_repaid(case.settled, account.program)
+    }
+  }
+
+  // Once the refund is paid and the review is carried out, the household has lost no more to a
+  // program than it's blamed for.
+  claim if succeeds {
+    every account in result.accounts {
+      kept = net_repaid(case.settled, account.program) - account.refund_due.units
+      kept + recovered(result, account.program) <= blamed(result, account.program)
+    }
+  }
+
+  // Nothing is recovered that has been repaid or given up already.
+  claim if succeeds {
+    every program: Text {
+      gone = net_repaid(case.settled, program) + listed(case.settled, :write_off, program)
+      recovered(result, program) <= max(blamed(result, program) - gone, 0)
+    }
+  }
+
   // A line's awards follow from the case's formulas and changes.
   claim if succeeds {
     every line in result.lines {
@@ -193,17 +271,19 @@ pub fn review(case: Case) -> Review fails Problem {
 
   // Only what's blamed on late reporting is recovered.
   claim if succeeds {
-    every program: Text {
-      recovered(result, program)
-        <= sum_for(result.lines, program, line => max(line.late_reporting, 0))
-    }
+    every program: Text { recovered(result, program) <= blamed(result, program) }
   }
 
-  // A household that reported everything in time pays nothing back.
-  claim if succeeds and case.changes.all(change => {
-    days_between(change.happened, change.reported) <= case.blame.report_within_days
-  }) {
+  // A household that reported everything in time pays nothing back, and gets back all that it
+  // repaid.
+  claim if succeeds and case.was_reported_in_time() {
     every program: Text { recovered(result, program) == 0 }
+  }
+
+  claim if succeeds and case.was_reported_in_time() {
+    every account in result.accounts {
+      account.refund_due.units == net_repaid(case.settled, account.program)
+    }
   }
 
   // No more is withheld under any name than its lines were underpaid.
@@ -248,6 +328,15 @@ pub fn review(case: Case) -> Review fails Problem {
   claim if succeeds {
     every installment in result.schedule {
       every month, _ in case.payments { month < installment.month }
+    }
+  }
+
+  // Nor is one a month that has a repayment, so no month's room is taken twice.
+  claim if succeeds {
+    every installment in result.schedule {
+      every entry in case.settled {
+        if entry.kind is :repayment { entry.month < installment.month }
+      }
     }
   }
 
@@ -298,6 +387,14 @@ pub fn review(case: Case) -> Review fails Problem {
     balance(arrears, program).units == sum_for(lines, program, line => max(line.due - line.paid, 0))
   }
 
+  prove if case.was_reported_in_time() {
+    every line in lines { line.late_reporting == 0 }
+  }
+
+  prove if case.was_reported_in_time() {
+    every program: Text { balance(recoverable, program) == 0 }
+  }
+
   repayments = settlements.net_repayments(case.settled)
   after_repayments = less(recoverable, repayments)
   refunds_due = less(repayments, recoverable)
@@ -337,6 +434,10 @@ pub fn review(case: Case) -> Review fails Problem {
     edit unrecovered,
   )
 
+  prove every program in names {
+    if balance(unrecovered, program) > 0 { is_unrecoverable(program, schedule, case) }
+  }
+
   accounts = names.map(program => Account {
     program,
     overpaid: balance(overpaid, program),
@@ -367,6 +468,10 @@ pub fn review(case: Case) -> Review fails Problem {
 }
 
 fn check_terms(case: Case, rulebook: Rulebook) {
+  claim if succeeds {
+    every month, _ in case.payments { month < case.recovery.first_month }
+  }
+
   for program, _ in case.waive_up_to {
     if not rulebook.has_program(program) { fail Problem.unknown_program(program) }
   }

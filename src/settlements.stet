@@ -3,7 +3,7 @@ import json { Json }
 import time { YearMonth }
 import ./money { Amount }
 import ./problem { Problem }
-import ./programs { Rulebook }
+import ./programs { Rulebook, is_program }
 import ./transfers { balance }
 
 // Offsets move no money, so they aren't among these. Each review works them out afresh.
@@ -26,7 +26,19 @@ pub spec fn listed(settled: [Settlement], kind: Kind, program: Text) -> Int {
   })
 }
 
+// One program's repayments less its refunds, in cents.
+pub spec fn net_repaid(settled: [Settlement], program: Text) -> Int {
+  listed(settled, :repayment, program) - listed(settled, :refund, program)
+}
+
 pub fn check(settled: [Settlement], rulebook: Rulebook, first_month: YearMonth) {
+  claim if succeeds {
+    every entry in settled {
+      is_program(rulebook.programs, entry.program)
+        and (entry.kind != :repayment or entry.month < first_month)
+    }
+  }
+
   for entry in settled {
     if not rulebook.has_program(entry.program) { fail Problem.unknown_program(entry.program) }
 
@@ -58,8 +70,7 @@ pub fn totals(settled: [Settlement], kind: Kind) -> Map<Text, Amount> {
 pub fn net_repayments(settled: [Settlement]) -> Map<Text, Amount> {
   claim if succeeds {
     every program: Text {
-      balance(result, program).units
-        == listed(settled, :repayment, program) - listed(settled, :refund, program)
+      balance(result, program).units == net_repaid(settled, program)
     }
   }
 
