@@ -1,7 +1,8 @@
 #!/usr/bin/env python3
 # Runs the built program on a case far larger than a real one, and audits the JSON that it prints:
 # a chain of 50 programs, 50 years of payments with 2,000 changes that were never processed, and
-# 50 years of recovery with a change on every day.
+# 50 years of recovery with a change on every day. Then it lists 25 years of that as settled, and
+# reviews the case again.
 import calendar
 import datetime
 import json
@@ -69,10 +70,14 @@ case = {
     },
 }
 
-run = subprocess.run(
-    [os.environ["PROGRAM"], "--json"], input=json.dumps(case), stdout=subprocess.PIPE, text=True, check=True
-)
-review = json.loads(run.stdout, parse_float=Decimal)
+
+def review_of(case):
+    command = [os.environ["PROGRAM"], "--json"]
+    run = subprocess.run(command, input=json.dumps(case), stdout=subprocess.PIPE, text=True, check=True)
+    return json.loads(run.stdout, parse_float=Decimal)
+
+
+review = review_of(case)
 assert len(review["lines"]) == 50 * 600 and review["offsets"] and review["schedule"]
 
 due = {month: awards_in(month) for month in case["payments"]}
@@ -114,3 +119,23 @@ for account in review["accounts"]:
     name = account["program"]
     assert recovered[name] <= blamed[name]
     assert recovered[name] + sum(account["waived"].values()) == overpaid[name]
+
+done = [month for month in review["schedule"] if month["month"] < "2051-01"]
+settled = [
+    (month["month"], "repayment", deduction["to"], deduction["amount"])
+    for month in done
+    for deduction in month["deductions"]
+] + [("2026-01", "arrears_payment", each["program"], each["arrears_payable"]) for each in review["accounts"]]
+case["recovery"]["first_month"] = "2051-01"
+case["settled"] = [
+    {"month": month, "kind": kind, "program": name, "amount": float(amount)}
+    for month, kind, name, amount in reversed(settled)
+]
+
+second = review_of(case)
+assert done and second["schedule"] and done + second["schedule"] == review["schedule"]
+assert second["offsets"] == review["offsets"]
+for before, after in zip(review["accounts"], second["accounts"], strict=True):
+    assert after["repaid"] + after["scheduled"] == before["scheduled"] and after["waived"] == before["waived"]
+    assert after["arrears_paid"] == before["arrears_payable"]
+    assert after["arrears_payable"] == after["arrears_excess"] == after["refund_due"] == 0
