@@ -2,7 +2,8 @@
 
 A library, with a small command, that recalculates interlocking assistance payments after a
 household change. It assigns each difference to late reporting or to agency delay, and returns the
-arrears, offsets, waived sums and a recovery schedule.
+arrears, offsets, waived sums and a recovery schedule. A later review gives credit for what has been
+settled, and says what must be refunded.
 
 ## The command
 
@@ -16,6 +17,38 @@ output was lost. A reader that closes the pipe ends it with 141.
 In the example, a job that began in January is reported in March and processed in May. Cash was
 overpaid by 1,600, which also made food 320 too low. The agency's 800 is waived, the food arrears
 offset 320, and the last 480 is deducted over six months.
+
+### A second review
+
+After three months, 285 of that 480 has been deducted. To review the case again, move `first_month`
+to 2026-10 and list what was done, as [examples/second-review.json](examples/second-review.json) does:
+
+    "settled": [
+      { "month": "2026-07", "kind": "repayment", "program": "cash", "amount": 95 },
+      { "month": "2026-08", "kind": "repayment", "program": "cash", "amount": 95 },
+      { "month": "2026-09", "kind": "repayment", "program": "cash", "amount": 95 }
+    ]
+
+The offset is the same, and only the last 195 is scheduled. Three of the
+[tables](examples/second-review.txt) are:
+
+    Overpayments
+    Program  Overpaid  Repaid  Offset  Scheduled  Waived: agency  Waived: small  Waived: unrecoverable  Written off
+    cash     1,600.00  285.00  320.00     195.00          800.00           0.00                   0.00         0.00
+    housing    320.00    0.00    0.00       0.00          160.00         160.00                   0.00         0.00
+
+    Arrears
+    Program  Underpaid  Already paid  Withheld  To pay  Paid in excess
+    food        320.00          0.00    320.00    0.00            0.00
+
+    Refunds
+    None.
+
+If an appeal finds that the job was reported in time, cash has 285 to refund, and food's 320 is payable.
+
+An account's settled figures are `repaid`, `refund_due`, `waived.written_off`, `arrears_paid` and
+`arrears_excess`. JSON always has them. The tables have their columns, and "Refunds", only if one of
+them isn't 0 in some account.
 
 ## The library
 
@@ -40,17 +73,28 @@ Start from [examples/new-job.json](examples/new-job.json). Money has at most two
 | `programs` | Each program's `name`, and a formula for its monthly `award`, in any order. |
 | `facts` | The household's numbers before any change, with up to six decimal places. |
 | `changes` | A `fact`, its new `value`, and the dates it `happened`, was `reported` and, if it has been, was `processed`. |
-| `payments` | What every program paid in each month to review. Write 0 for nothing. |
+| `payments` | What every program paid in each month to review, before deductions. Write 0 for nothing. |
+| `settled` | Optional, in any order: the `month`, `kind`, `program` and `amount` of each sum that has been settled. Identical entries each count. |
 | `assessment_day` | The day whose facts set a month's awards. 1 if left out. |
 | `blame.report_within_days` | How long the household has to report a change. |
 | `blame.agency_grace_days` | How long the agency has to act on a late report. 0 if left out. |
 | `sharing` | Optional pairs: the arrears and awards of `from` may repay an overpayment of `to`. |
-| `waive_up_to` | Optional, by program: a debt this small after offsets is waived. |
-| `recovery.first_month`, `last_month` | When deductions may be made. They start after the last payment. |
+| `waive_up_to` | Optional, by program: a debt this small after offsets is waived. What was repaid or written off still counts toward its size. |
+| `recovery.first_month`, `last_month` | When deductions may be made. They start after the last payment, and after the last repayment in `settled`. |
 | `recovery.protected_minimum` | A formula for the monthly income that the household must keep. |
 | `recovery.other_income` | A formula for its income besides the awards, which are added for you. |
 | `recovery.max_deductions` | By program, a formula for the largest sum to deduct in a month, such as `25% * cash`. One that's left out gives nothing. |
 | `recovery.max_direct_payment` | A formula for the most that the household pays from its pocket in a month. 0 if left out. |
+
+| `kind` | What was settled |
+|-|-|
+| `repayment` | A deduction from any award, or a direct payment, that repaid this program. |
+| `refund` | Repayments that this program gave back. They can't total more than its repayments. |
+| `arrears_payment` | Arrears that this program paid out. |
+| `write_off` | Household debt that this program gave up for good. |
+
+Offsets move no money, so they aren't listed, and each review works them out afresh. Waivers are
+worked out afresh too. To make a small or unrecoverable one final, list it as a write-off.
 
 A formula has numbers (`12.5`, `30%`), the names of facts and programs, `+ - * /`, parentheses,
 comparisons (`< <= = <> >= >`, which give 1 or 0), and the functions `min`, `max`, `if(test, a, b)`,
@@ -69,11 +113,21 @@ read in two ways. A comma with a space after it always parts two arguments.
    awards are worked out again without those changes, to get what the agency was *expected* to pay.
    The part of a difference that lies between the due and expected awards is late reporting. The
    rest is agency delay, and if it's an overpayment it's waived.
-3. **Offset.** Arrears repay what's recoverable: a program's own debt first, and then others in the
-   order of `sharing`. The remaining arrears are payable, whoever caused them.
-4. **Schedule.** Small balances are waived. The rest is deducted as early as it can be from the
-   income above the protected minimum, by the same routes, and last by direct payment. A month with
-   no room is left out. What's still owed after the last month is waived as unrecoverable.
+3. **Credit.** A program's repayments, less its refunds, come off the overpayment that's blamed on
+   late reporting. Any beyond that is to be refunded in full, and is never withheld for another debt.
+   Its write-offs come off what's left, and any beyond that lapses. Its arrears payments come off its
+   arrears. Any beyond that is the agency's error, which isn't recovered and never lessens a refund.
+4. **Offset.** The arrears that are left repay the debts that are left: a program's own debt first, and
+   then others in the order of `sharing`. The remaining arrears are payable, whoever caused them.
+5. **Schedule.** A balance is waived as small if it's within `waive_up_to` together with what has been
+   repaid and written off. The rest is deducted as early as it can be from the income above the
+   protected minimum, by the same routes, and last by direct payment. A month with no room is left
+   out. What's still owed after the last month is waived as unrecoverable.
+
+**The limit of `settled`.** Settled sums count by program, and aren't matched to the months that
+caused them. So keep every month of the earlier review in `payments`, or what was repaid for a missing
+one can be refunded. And if a later review finds a new debt or new arrears in the same program, a
+write-off that had lapsed or an arrears payment that was in excess counts against them.
 
 ### What a month has room for
 
@@ -113,22 +167,31 @@ and under the types `Line` and `Installment`.
   expected awards, and gets nothing in a month when the household is blamed for no change.
 - No more is recovered for a program than its lines blame on late reporting, and all of the
   overpayment that they blame on the agency is waived.
-- A household that reported every change in time pays nothing back.
+- A household that reported every change in time pays nothing back, and all that it has repaid and
+  not had back is due as a refund.
+
+**What has been settled**
+- Every entry is for a program that has an account, and is credited as step 3 says.
+- Every cent of a program's repayments, less its refunds, is credited or due as a refund, exactly once.
+- What a program keeps of those, with its offsets and scheduled deductions, is never more than its
+  lines blame on late reporting. Nothing that has been repaid or written off is recovered again.
 
 **Recovery**
 - Offsets come only from arrears. They and deductions cross between programs only where `sharing`
   allows it.
-- A month has at most one installment. It's from `first_month` to `last_month`, and after every payment.
+- A month has at most one installment. It's from `first_month` to `last_month`, and after every payment
+  and every listed repayment.
 - In every reading of its month, which is every day on either set of awards, an installment keeps the
   protected minimum. No source gives more than its cap, and no program more than its award.
 - An installment lists the awards, other income and protected minimum of one of those readings, and
   no other reading has less income above its minimum.
 
 **Accounts**
-- For each program, the overpaid sum equals its offsets, scheduled deductions and waivers, and the
-  underpaid sum equals the arrears that are withheld and payable.
+- For each program, the overpaid sum equals what's repaid, offset, scheduled and waived, and the
+  underpaid sum equals the arrears that are already paid, withheld and payable.
 - No arrears are paid out while a debt that they may repay is left.
-- A debt is waived as small if, and only if, all that's left after offsets is within `waive_up_to`.
+- A debt is waived as small if, and only if, all that's left after offsets, with what has been
+  repaid and written off, is within `waive_up_to`.
 - A sum is waived as unrecoverable only if, in every month of recovery, one reading had nothing left
   above its minimum, or every source that may repay the debt had given all of its lowest cap. What
   they gave may have gone to other debts.
@@ -144,6 +207,8 @@ of Stet's own libraries, and say nothing about a case that's refused or a run th
 - The order of the lines, the order in which sources and debts are taken, and that a debt is
   recovered as early as it can be.
 - Which reading an installment shows in a tie.
+- That a review which was partly carried out, and is listed in `settled`, is followed by one with the
+  same offsets, the rest of the same schedule, and no more arrears or refunds to pay.
 - Reading and writing JSON, the printed tables and the exit codes.
 - That another program can add the library and call it.
 

@@ -387,6 +387,7 @@ pub fn review(case: Case) -> Review fails Problem {
     balance(arrears, program).units == sum_for(lines, program, line => max(line.due - line.paid, 0))
   }
 
+  // A household that reported in time is blamed in no line, and so has no debt to credit.
   prove if case.was_reported_in_time() {
     every line in lines { line.late_reporting == 0 }
   }
