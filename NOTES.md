@@ -1,18 +1,18 @@
 # Notes
 
 ## Open questions
-- May a case be reviewed once its recovery has ended? Rule 10 speaks of reviewing from the next
-  month, but a `first_month` after `last_month` has always been refused, and the ticket on `settled`
-  doesn't lift that. It's still refused, since a mistyped `last_month` would otherwise waive a whole
-  debt. For now, the caseworker moves `last_month` too, and lists what was waived as unrecoverable as
-  a write-off, or it's scheduled again.
+- Should a debt be cleared if that would take the household below its protected minimum? The ticket
+  on `clear_up_to` lifts `max_direct_payment` and doesn't mention the minimum, so rule 4 outranks it.
+  A debt is cleared only if all that's left of it fits above the minimum. Otherwise none of it is,
+  since paying a part would pass `max_direct_payment` and still leave the case open. So a schedule
+  can still end with a token sum, as the new-job example's does, or waive one after `last_month`.
 
 ## Rules that must always hold
 1. I never pay back an overpayment that the rules blame on the agency.
 2. If I reported every change in time, I owe nothing.
 3. Money from one program repays another only if the rules let those two share.
-4. On no day of a month do deductions take me below my protected minimum, whether I'm paid the
-   corrected awards or those in payment.
+4. On no day of a month do deductions and direct payments take me below my protected minimum, whether
+   I'm paid the corrected awards or those in payment.
 5. Every cent that I was overpaid is repaid, offset, waived or scheduled for recovery, exactly once.
 6. Every cent that I was underpaid has been paid to me, is payable, or is offset against what I owe.
 7. A corrected award that counts another program as income counts that program's corrected award.
@@ -20,10 +20,12 @@
 9. A debt is waived as unrecoverable only if no month had room for more of it under these limits.
 10. Nothing is collected or paid twice. If a review was carried out up to some month and that's all
     listed, with nothing else changed, reviewing from the next month gives the same offsets, the rest
-    of the same schedule, and no more arrears or refunds to pay.
+    of the same schedule, and no more arrears or refunds to pay. This covers only months up to
+    `last_month`. A write-off during recovery is a change, which may clear a debt sooner.
 11. What a program keeps of my repayments, with its offsets and scheduled deductions, is never more
     than I'm blamed for.
 12. Every cent that I repaid is credited or refunded, exactly once.
+13. Clearing a debt never takes a cent more than I still owe.
 
 ## Other rules
 - A difference that's nobody's fault is the agency's, and isn't recovered. That includes a wrong
@@ -36,6 +38,9 @@
 - Routes are taken in the order of `sharing`, which is the caseworker's to choose, even if another
   order would recover more.
 - A debt that's left after the last month is waived.
+- An offset or a listed repayment isn't a payment in a month of the schedule, so neither gets a debt
+  cleared.
+- A debt that doesn't fit above the minimum doesn't stop a later, smaller one from being cleared.
 - Only a repayment's month is checked, and it is even if the amount is 0. Any other settled entry
   counts whatever its month, so a refund may be dated before the repayment that it gives back.
 - A case is refused if one program's settled entries of one kind add up to more than can be counted,
