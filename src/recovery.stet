@@ -10,7 +10,8 @@ import ./money { Amount, Money, excess }
 import ./problem { Problem }
 import ./programs { Assessment, Rule, Rulebook }
 import ./transfers {
-  Debts, Funds, Route, Source, Transfer, balance, collect, lower_of, repaid_to, taken_from,
+  Debts, Funds, Route, Source, Transfer, balance, clear_remainders, collect, lower_of, repaid_to,
+  taken_from,
 }
 
 // Each Text is a formula for a monthly sum, which may use any fact or award.
@@ -21,6 +22,7 @@ pub data Terms {
   other_income: Text,               // what the household has to live on besides its awards
   max_deductions: Map<Text, Text>,  // by program. Nothing is deducted from one that's left out.
   max_direct_payment: Text = "0",
+  clear_up_to: Amount = 0,  // this much of a debt may be paid on top of that, to finish it
 }
 
 pub Terms is Json
@@ -116,17 +118,19 @@ pub type Installment {
 
 pub Installment is Json
 
-// The formulas of the Terms, once they've been checked.
+// The limits in the Terms, once their formulas have been checked.
 type Limits {
   protected_minimum: Rule,
   other_income: Rule,
   max_deductions: Map<Text, Rule>,
   max_direct_payment: Rule,
+  clear_up_to: Amount,
   terms: ProofOnly<Terms>,
 }
   claim @protected_minimum.text == @terms.protected_minimum
   claim @other_income.text == @terms.other_income
   claim @max_direct_payment.text == @terms.max_direct_payment
+  claim @clear_up_to == @terms.clear_up_to
   claim every program: Text {
     @max_deductions.get(program)?.text == @terms.max_deductions.get(program)
   }
@@ -145,6 +149,7 @@ fn Limits.new(terms: Terms, rulebook: Rulebook) -> Limits {
     other_income: rulebook.compile("the other income", terms.other_income),
     max_deductions,
     max_direct_payment: rulebook.compile("the largest direct payment", terms.max_direct_payment),
+    clear_up_to: terms.clear_up_to,
     terms: proof_only(terms),
   }
 }
@@ -265,8 +270,9 @@ fn next_installment(
     budgets.min_by(budget => budget.spare) else panic("there is a reading")
 
   var funds = limits.lowest_funds(readings)
-  deductions = collect(routes, edit funds, edit debts, limit: spare)
+  var deductions = collect(routes, edit funds, edit debts, limit: spare)
   if deductions.is_empty() { return none }
+  clear_remainders(routes, edit deductions, edit debts, limits.clear_up_to, limit: spare)
   Installment { month, awards, other_income, protected_minimum, deductions }
 }
 

@@ -130,3 +130,35 @@ pub fn collect(
 
   transfers
 }
+
+// Has the household pay directly all that's left of each debt that `transfers` paid toward, if
+// that's at most `up_to`. A debt that would take the transfers past `limit` in all is left whole.
+pub fn clear_remainders(
+  routes: [Route],
+  edit transfers: List<Transfer>,
+  edit debts: Debts,
+  up_to: Amount,
+  limit: Amount,
+) {
+  if up_to == 0 { return }
+  paid_toward = Set.of(transfers.map(transfer => transfer.to))
+  var room = limit - transfers.sum(transfer => transfer.amount)
+  for route in routes {
+    if route.from is not :direct or not paid_toward.has(route.to) { continue }
+    owed = balance(debts, route.to)
+    if owed == 0 or owed > min(up_to, room) { continue }
+    debts[route.to] = 0
+    room -= owed
+    add_direct_payment(edit transfers, route.to, owed)
+  }
+}
+
+// Only the last transfer can be a direct payment to the same debt. Direct routes come last, and
+// `collect` moves nothing more once one of them has left its debt unpaid.
+fn add_direct_payment(edit transfers: List<Transfer>, to: Text, amount: Amount) {
+  if edit transfers.last() is some(last) and last.from is :direct and last.to == to {
+    last.amount += amount
+  } else {
+    transfers.push(Transfer { from: :direct, to, amount })
+  }
+}

@@ -151,6 +151,34 @@ test "--json has the settled figures even where they're 0" with scenarios {
   })
 }
 
+fn example_clearing(up_to: Str) -> Text {
+  example().replace(`"1500 + 290 * children"`, `"1500", "clear_up_to": ` + up_to)
+}
+
+test "a cleared sum is printed as a direct payment" with scenarios {
+  with_tool(() => {
+    expect run_command("", input: example_clearing("5")).stdout.ends_with("""
+      2026-10  cash      cash     62.50     2,112.50           1,500.00
+      2026-10  food      cash     56.25     2,056.25           1,500.00
+      2026-10  (direct)  cash      5.00     2,051.25           1,500.00
+
+      """)
+  })
+}
+
+test "clear_up_to is a sum of money, and 0 if it's left out" with scenarios {
+  with_tool(() => {
+    left_out = run_command("", input: example().replace(" + 290 * children", ""))
+    expect left_out.exit_code == 0 and run_command("", input: example_clearing("0")) == left_out
+
+    for (wrong, complaint) in [("-1", "must be at least 0"), ("1.001", "at most 2 digits")] {
+      result = run_command("", input: example_clearing(wrong))
+      expect result.exit_code == 1 and result.stdout == "" and result.stderr.contains(complaint)
+      expect result.stderr.contains("recovery.clear_up_to")
+    }
+  })
+}
+
 test "a missing file exits with 2" with scenarios {
   with_tool(() => {
     expect run_command("x")
