@@ -21,7 +21,7 @@ type Pause = Int where 0 <= it <= 2
 type Term = Int where 1 <= it <= 6
 type DayOfMonth = Int where 1 <= it <= 31
 type Shift = Int where -20 <= it <= 20
-type Wait = Int where 0 <= it <= 90
+pub type Wait = Int where 0 <= it <= 90
 type Notice = Int where -40 <= it <= 90   // negative if a change is reported before it happens
 pub type Level = Int where 0 <= it <= 15  // in hundreds
 type Cents = Int where 0 <= it <= 90_000
@@ -73,6 +73,8 @@ pub data World {
   keeps_rent: Bool,  // the minimum is higher by a tenth of the rent
   direct: Wait,
   direct_share: Percent,  // of the rent, on top of `direct`
+  ceiling: Wait?,         // no award gives more than this in a month
+  clear_up_to: Wait?,     // in tens
 }
 
 // Its sum is in tens, as many debts are, so that it often matches one exactly.
@@ -160,7 +162,8 @@ pub fn World.case(self, entries: [Entry] = []) -> Case {
   for at, benefit in @benefits[..@size()] {
     if benefit.waive_up_to is some(sum) { waive_up_to[names[at]] = Amount(sum) }
     if benefit.max_deduction is some(share) {
-      max_deductions[names[at]] = "{share} * {names[at]} / 7"
+      cap = "{share} * {names[at]} / 7"
+      max_deductions[names[at]] = @ceiling.map(most => "min({cap}, {most})") else cap
     }
   }
 
@@ -179,6 +182,7 @@ pub fn World.case(self, entries: [Entry] = []) -> Case {
       other_income: "earnings",
       max_deductions,
       max_direct_payment: "{@direct} + {@direct_share}% * rent",
+      clear_up_to: Amount(10 * (@clear_up_to else 0)),
     },
     facts: Map.of_pairs([("earnings", Fact(100 * @earnings)), ("rent", Fact(100 * @rent))]),
     changes: @events.map(event => Change {
@@ -240,28 +244,41 @@ fn credit(edit balance: Int, cents: Int) -> (Int, Int) {
   (part, cents - part)
 }
 
-// Takes from `funds` for `owed`, and describes each transfer in `story`.
-fn World.repay(
-  self,
-  take funds: [Int; 6],
-  edit owed: [Int; 5],
-  room: Int,
-  when: Str,
-  edit story: List<Text>,
-) -> [Int; 6] {
+data Move { from: Int, to: Int, cents: Int }
+
+fn tell(moves: [Move], when: Str) -> List<Text> {
+  moves.map(move => {
+    source = if move.from == pocket { "direct" } else { names[move.from] }
+    "{when} {source} {names[move.to]} {move.cents}"
+  })
+}
+
+// Takes from `funds` for `owed`.
+fn World.repay(self, edit funds: [Int; 6], edit owed: [Int; 5], room: Int) -> List<Move> {
   routes = @listed().map(at => (at, at)) + @shared() + @listed().map(at => (pocket, at))
-  var taken = 0
+  var moves = List<Move>()
   for (from, to) in routes {
-    cents = min(room - taken, min(funds[from], owed[to]))
+    cents = min(room - moves.sum(move => move.cents), min(funds[from], owed[to]))
     if cents <= 0 { continue }
     funds[from] -= cents
     owed[to] -= cents
-    taken += cents
-    source = if from == pocket { "direct" } else { names[from] }
-    story.push("{when} {source} {names[to]} {cents}")
+    moves.push(Move { from, to, cents })
   }
 
-  funds
+  moves
+}
+
+// Adds the last of each debt to the month's `moves`, after the others, wherever it's within the
+// limit and keeps the minimum.
+fn World.clear(self, edit moves: List<Move>, edit owed: [Int; 5], room: Int) {
+  for to in @listed() {
+    if not moves.any(move => move.to == to) or owed[to] == 0 { continue }
+    if owed[to] > 1000 * (@clear_up_to else 0) { continue }
+    if moves.sum(move => move.cents) + owed[to] > room { continue }
+    earlier = moves.filter(move => move.from == pocket and move.to == to).sum(move => move.cents)
+    moves.retain(move => move.from != pocket or move.to != to)
+    moves.push(Move { from: pocket, to, cents: earlier + replace(edit owed[to], 0) })
+  }
 }
 
 fn World.story(self, entries: [Entry]) -> List<Text> {
@@ -304,7 +321,8 @@ fn World.story(self, entries: [Entry]) -> List<Text> {
     credits[at] = "{repaid} {refund} {written_off} {paid} {excess}"
   }
 
-  payable = @repay(arrears, edit owed, Int.max_value(), "offset", edit story)
+  var payable = copy arrears
+  story.extend(tell(@repay(edit payable, edit owed, Int.max_value()), "offset"))
   var small = [0; 5]
   for at, benefit in @benefits {
     if owed[at] + cleared[at] <= 100 * (benefit.waive_up_to else 0) {
@@ -338,6 +356,7 @@ fn World.outlook(self, awards: List<Int>, day: Int) -> Outlook {
   caps[pocket] = 100 * @direct + @direct_share * rent
   for at, award in awards {
     caps[at] = min(award, (@benefits[at].max_deduction else 0) * award / 7)
+    if @ceiling is some(most) { caps[at] = min(caps[at], 100 * most) }
   }
 
   Outlook { awards, earned, minimum: max(0, minimum), caps }
@@ -358,9 +377,10 @@ fn World.recover(self, month: Int, edit owed: [Int; 5], edit story: List<Text>) 
     }
   }
 
-  owed_before = owed.sum()
-  _ = @repay(funds, edit owed, shown.room(), "{month_of(month)}", edit story)
-  if owed.sum() < owed_before {
+  var moves = @repay(edit funds, edit owed, shown.room())
+  @clear(edit moves, edit owed, shown.room())
+  story.extend(tell(moves, "{month_of(month)}"))
+  if not moves.is_empty() {
     story.push("{month_of(month)} has {shown.awards} and {shown.earned}, keeps {shown.minimum}")
   }
 }
@@ -460,6 +480,25 @@ fn World.with_unsettled_recovery(take self, wage: Level) -> World {
   world
 }
 
+// Few generated months leave several debts that compete to be cleared. This makes the caps low,
+// and the debts about as large as the income that's spare.
+pub fn World.with_slow_recovery(take self, spare: Wait, limit: Wait) -> World {
+  for edit benefit in @benefits {
+    benefit.max_deduction = benefit.max_deduction else 1
+    benefit.taper %= 20
+    benefit.waive_up_to = none
+  }
+
+  @paydays.clear()
+  @ceiling = 1 + (@ceiling else 0) % 5
+  @direct %= 5
+  @direct_share = 0
+  @spare = 90 - spare % 45
+  @keeps_rent = false
+  @clear_up_to = limit % 8
+  @with_late_job(1)
+}
+
 fn expect_as_modeled(world: World, entries: [Entry] = []) {
   if world.has_conflict() {
     expect review(world.case(entries)) fails :conflicting_changes(_, _)
@@ -485,6 +524,10 @@ test "so does one with several debts to recover" (world: World, wage: Level) {
 
 test "so does one whose household changes during recovery" (world: World, wage: Level) {
   expect_as_modeled(world.with_unsettled_recovery(wage))
+}
+
+test "so does one with debts to clear" (world: World, spare: Wait, limit: Wait) {
+  expect_as_modeled(world.with_slow_recovery(spare, limit))
 }
 
 test "so does one with settled entries, or it's refused" (world: World, entries: List<Entry>) {
