@@ -173,6 +173,13 @@ spec fn offsets_all_it_may(accounts: [Account], sharing: [Sharing]) -> Bool {
   }
 }
 
+// `debts` has what each account leaves for the months of recovery.
+spec fn are_to_recover(debts: Debts, accounts: [Account]) -> Bool {
+  every account in accounts {
+    balance(debts, account.program) == account.scheduled + account.waived.unrecoverable
+  }
+}
+
 spec fn Case.was_reported_in_time(self) -> Bool {
   @changes.all(
     change => days_between(change.happened, change.reported) <= @blame.report_within_days
@@ -340,9 +347,24 @@ pub fn review(case: Case) -> Review fails Problem {
     }
   }
 
-  // On every day, and on either set of awards, the minimum is kept and no source passes its cap.
+  // On every day, and on either set of awards, the minimum is kept and no award passes its cap.
   claim if succeeds {
     every installment in result.schedule { case.plan().allows(installment) }
+  }
+
+  // Direct payments pass their cap only to clear the last of a debt, and that's done wherever the
+  // minimum allows.
+  claim if succeeds {
+    any debts: Debts {
+      are_to_recover(debts, result.accounts) and case.plan().clears_all(result.schedule, debts)
+    }
+  }
+
+  // Whatever is cleared, the schedule never takes a cent more than is owed.
+  claim if succeeds {
+    every account in result.accounts {
+      scheduled_for(result.schedule, account.program) <= owed_after_offsets(account)
+    }
   }
 
   // An installment never shows more income above the minimum than the household may really have.
@@ -464,6 +486,8 @@ pub fn review(case: Case) -> Review fails Problem {
       and account.arrears_payable == balance(payable, :program(account.program))
       and owed_after_offsets(account) == balance(after_offsets, account.program).units
   }
+
+  prove are_to_recover(to_schedule, accounts)
 
   Review { lines, accounts, offsets, schedule }
 }

@@ -10,8 +10,8 @@ import ./money { Amount, Money, excess }
 import ./problem { Problem }
 import ./programs { Assessment, Rule, Rulebook }
 import ./transfers {
-  Debts, Funds, Route, Source, Transfer, balance, clear_remainders, collect, lower_of, repaid_to,
-  taken_from,
+  Debts, Funds, Remainders, Route, Source, Transfer, are_payable_directly, balance,
+  clear_remainders, collect, has_no_remainder, lower_of, repaid_to, taken_from,
 }
 
 // Each Text is a formula for a monthly sum, which may use any fact or award.
@@ -47,7 +47,8 @@ spec fn Terms.cap_in(self, scope: Scope, source: Source) -> Int {
 // The parts of a case that a schedule is worked out from.
 pub spec data Plan { terms: Terms, forecast: Forecast }
 
-// In every reading of its month, the installment keeps the minimum and is within every cap.
+// In every reading of its month, the installment keeps the minimum, and no award gives more than
+// its cap.
 pub spec fn Plan.allows(self, installment: Installment) -> Bool {
   opaque
   @forecast.in_every_reading(
@@ -57,8 +58,72 @@ pub spec fn Plan.allows(self, installment: Installment) -> Bool {
 }
 
 spec fn Terms.allows(self, scope: Scope, deductions: [Transfer]) -> Bool {
-  deductions.sum(deduction => deduction.amount.units) <= @spare_in(scope)
-    and every source: Source { taken_from(deductions, source) <= @cap_in(scope, source) }
+  deductions.sum(deduction => deduction.amount.units) <= @spare_in(scope) and every name: Text {
+    taken_from(deductions, :program(name)) <= @cap_in(scope, :program(name))
+  }
+}
+
+// Apart from the remainders that it clears, the installment's direct payments are within their cap
+// in every reading. And it leaves no remainder that it has room for. `left` is what's owed after
+// it.
+spec fn Plan.clears(self, installment: Installment, left: Debts) -> Bool {
+  opaque
+  deductions = installment.deductions
+  (any cleared: Remainders {
+    cleared.are_due(deductions, left, @terms.clear_up_to)
+      and @forecast.in_every_reading(
+        installment.month,
+        scope => @terms.allows_direct(scope, deductions, cleared),
+      )
+  }) and installment.leaves_no_remainder(left, @terms.clear_up_to)
+}
+
+// Each installment does so, with what it and the earlier ones leave of `debts`.
+pub spec fn Plan.clears_all(self, installments: [Installment], debts: Debts) -> Bool {
+  every at, installment in installments {
+    any left: Debts {
+      is_left(left, debts, installments[..at + 1]) and @clears(installment, left)
+    }
+  }
+}
+
+spec fn is_left(left: Debts, debts: Debts, installments: [Installment]) -> Bool {
+  every program: Text {
+    balance(left, program).units + scheduled_for(installments, program)
+      == balance(debts, program).units
+  }
+}
+
+proof fn clears_one_more(
+  plan: Plan,
+  earlier: [Installment],
+  next: Installment,
+  debts: Debts,
+  left: Debts,
+) {
+  require plan.clears_all(earlier, debts)
+  require is_left(left, debts, earlier + [next]) and plan.clears(next, left)
+
+  claim plan.clears_all(earlier + [next], debts)
+
+  all = earlier + [next]
+  prove every at in 0..earlier.size { identical(all[..at + 1], earlier[..at + 1]) }
+  prove identical(all[..earlier.size + 1], all)
+}
+
+spec fn Terms.allows_direct(
+  self,
+  scope: Scope,
+  deductions: [Transfer],
+  cleared: Remainders,
+) -> Bool {
+  taken_from(deductions, :direct) - cleared.total() <= @cap_in(scope, :direct)
+}
+
+spec fn Installment.leaves_no_remainder(self, left: Debts, up_to: Amount) -> Bool {
+  every program: Text {
+    has_no_remainder(@deductions, program, balance(left, program).units, up_to, @spare())
+  }
 }
 
 // The installment lists a reading of its month, and no other has less income above its minimum.
@@ -82,9 +147,10 @@ spec fn Installment.spare(self) -> Int {
 }
 
 // After these deductions, the household is down to its minimum or `source` has given all it may.
+// Only a direct payment that clears a debt can pass a cap.
 spec fn Terms.is_full(self, scope: Scope, deductions: [Transfer], source: Source) -> Bool {
   deductions.sum(deduction => deduction.amount.units) >= @spare_in(scope)
-    or taken_from(deductions, source) == @cap_in(scope, source)
+    or taken_from(deductions, source) >= @cap_in(scope, source)
 }
 
 spec fn Plan.is_full(self, month: YearMonth, deductions: [Transfer], source: Source) -> Bool {
@@ -235,6 +301,16 @@ fn next_installment(
   edit debts: Debts,
 ) -> Installment? {
   require not readings.is_empty()
+  proved require are_payable_directly(routes)
+
+  claim if succeeds and result is some(installment) {
+    installment.leaves_no_remainder(debts, limits.clear_up_to) and any cleared: Remainders {
+      cleared.are_due(installment.deductions, debts, limits.clear_up_to)
+        and every reading in readings {
+          limits.terms.allows_direct(reading.scope(), installment.deductions, cleared)
+        }
+    }
+  }
 
   claim if succeeds and result is some(installment) {
     installment.month == month
@@ -273,6 +349,11 @@ fn next_installment(
   var deductions = collect(routes, edit funds, edit debts, limit: spare)
   if deductions.is_empty() { return none }
   clear_remainders(routes, edit deductions, edit debts, limits.clear_up_to, limit: spare)
+  prove every deduction in deductions { routes.has(Route { from: :direct, to: deduction.to }) }
+  prove every program: Text {
+    repaid_to(deductions, program) == 0 or routes.has(Route { from: :direct, to: program })
+  }
+
   Installment { month, awards, other_income, protected_minimum, deductions }
 }
 
@@ -322,8 +403,10 @@ pub fn schedule(
   }
 
   proved require rulebook.fits(history.record().starting_facts)
+  proved require are_payable_directly(routes)
 
   claim if succeeds { is_on_time(result, terms) }
+  claim if succeeds { plan.clears_all(result, old debts) }
   claim if succeeds {
     every installment in result { plan.allows(installment) }
   }
@@ -373,6 +456,7 @@ pub fn schedule(
   months = terms.months()
   for at, month in months {
     invariant every installment in installments { months[..at].has(installment.month) }
+    invariant plan.clears_all(installments, old debts)
     invariant every route in routes {
       every done in months[..at] {
         balance(debts, route.to) == 0 or plan.has_no_room(installments, done, route.from)
@@ -383,7 +467,9 @@ pub fn schedule(
     readings = readings_of(month, rulebook, history, assessment_day)
     if next_installment(limits, month, readings, routes, edit debts) is some(installment) {
       prove plan.allows(installment)
+      prove plan.clears(installment, debts)
       prove plan.is_shown_at_its_lowest(installment)
+      proof clears_one_more(plan, installments, installment, old debts, debts)
       installments.push(installment)
     } else {
       prove every route in routes {
