@@ -105,10 +105,6 @@ proof fn clears_one_more(
   require is_left(left, debts, earlier + [next]) and plan.clears(next, left)
 
   claim plan.clears_all(earlier + [next], debts)
-
-  all = earlier + [next]
-  prove every at in 0..earlier.size { identical(all[..at + 1], earlier[..at + 1]) }
-  prove identical(all[..earlier.size + 1], all)
 }
 
 spec fn Terms.allows_direct(
