@@ -2,7 +2,7 @@
 # Runs the built program on a case far larger than a real one, and audits the JSON that it prints:
 # a chain of 50 programs, 50 years of payments with 2,000 changes that were never processed, and
 # 50 years of recovery with a change on every day. Then it lists 25 years of that as settled, and
-# reviews the case again.
+# reviews the case again, without a `clear_up_to` and with one.
 import calendar
 import datetime
 import json
@@ -139,3 +139,32 @@ for before, after in zip(review["accounts"], second["accounts"], strict=True):
     assert after["repaid"] + after["scheduled"] == before["scheduled"] and after["waived"] == before["waived"]
     assert after["arrears_paid"] == before["arrears_payable"]
     assert after["arrears_payable"] == after["arrears_excess"] == after["refund_due"] == 0
+
+# The limit is so large that the room above the minimum often decides what's cleared.
+case["recovery"]["clear_up_to"] = limit = 5000
+third = review_of(case)
+owed = {each["program"]: each["scheduled"] + each["waived"]["unrecoverable"] for each in second["accounts"]}
+cleared = passed_over = 0
+for month in third["schedule"]:
+    room = 1999 - max(costs_in(month["month"]).values()) - 22000
+    room += min(sum(paid.values()) for paid in (awards_in(month["month"]), in_payment))
+    deducted = [each for each in month["deductions"] if each["from"] != "direct"]
+    for deduction in deducted:
+        owed[deduction["to"]] -= deduction["amount"]
+        room -= deduction["amount"]
+
+    direct = []
+    for name in reversed(names):
+        if 0 < owed[name] <= limit and any(each["to"] == name for each in deducted):
+            if owed[name] > room:
+                passed_over += 1
+                continue
+            direct.append({"from": "direct", "to": name, "amount": owed[name]})
+            room -= owed[name]
+            owed[name] = 0
+
+    assert room >= 0 and min(owed.values()) >= 0 and month["deductions"] == deducted + direct
+    cleared += len(direct)
+
+assert cleared and passed_over and third["offsets"] == second["offsets"]
+assert owed == {each["program"]: each["waived"]["unrecoverable"] for each in third["accounts"]}
