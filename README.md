@@ -46,6 +46,10 @@ The offset is the same, and only the last 195 is scheduled. Three of the
 
 If an appeal finds that the job was reported in time, cash has 285 to refund, and food's 320 is payable.
 
+To review a case whose recovery has ended, move both `first_month` and `last_month` on, since a first
+month after the last is refused. List what was waived as unrecoverable as a write-off, or it's
+scheduled again.
+
 An account's settled figures are `repaid`, `refund_due`, `waived.written_off`, `arrears_paid` and
 `arrears_excess`. JSON always has them. The tables have their columns, and "Refunds", only if one of
 them isn't 0 in some account.
@@ -84,7 +88,8 @@ Start from [examples/new-job.json](examples/new-job.json). Money has at most two
 | `recovery.protected_minimum` | A formula for the monthly income that the household must keep. |
 | `recovery.other_income` | A formula for its income besides the awards, which are added for you. |
 | `recovery.max_deductions` | By program, a formula for the largest sum to deduct in a month, such as `25% * cash`. One that's left out gives nothing. |
-| `recovery.max_direct_payment` | A formula for the most that the household pays from its pocket in a month. 0 if left out. |
+| `recovery.max_direct_payment` | A formula for the most that the household pays from its pocket in a month, apart from what clears a debt. 0 if left out. |
+| `recovery.clear_up_to` | A sum of money, such as `5`. When a month's payments leave no more than this of a debt, the household pays the rest directly in that month, if its protected minimum allows. 0 if left out. |
 
 | `kind` | What was settled |
 |-|-|
@@ -129,6 +134,25 @@ caused them. So keep every month of the earlier review in `payments`, or what wa
 one can be refunded. And if a later review finds a new debt or new arrears in the same program, a
 write-off that had lapsed or an arrears payment that was in excess counts against them.
 
+### Clearing the last of a debt
+
+Once a month's deductions and direct payments are worked out, each debt that they paid toward is looked
+at, in the case's order of programs. If what's left of it is no more than `clear_up_to`, the household
+pays all of that directly, in the same month. With a minimum of 1500 and `"clear_up_to": 5`, the
+example ends in October, and not with 5.00 in November:
+
+    2026-10  cash      cash     62.50     2,112.50           1,500.00
+    2026-10  food      cash     56.25     2,056.25           1,500.00
+    2026-10  (direct)  cash      5.00     2,051.25           1,500.00
+
+- The sum is on top of `max_direct_payment`, even where that's 0. The limit is for each debt by itself,
+  and applies in `last_month` too.
+- **The protected minimum still holds.** If all that's left of a debt doesn't fit above it, none of
+  that is cleared in that month. So with the example's own minimum of 2,080, `clear_up_to` changes nothing.
+- It's an ordinary direct payment, after the month's others, and counts as `scheduled`. If the month
+  already has a direct payment to that program, the two become one.
+- Only what's left counts, so a write-off during recovery may clear a debt sooner.
+
 ### What a month has room for
 
 A month of recovery has two sets of awards, both set on its assessment day and never prorated. The
@@ -140,7 +164,7 @@ month. The formulas for the minimum, the other income and the caps are worked ou
 
 - A month's deductions and direct payments together keep the minimum in every reading.
 - Each source keeps within its cap in every reading, and no program gives more than the lower of its
-  two awards.
+  two awards. Only a sum that clears a debt is outside the cap on direct payments.
 - An installment shows the awards, other income and minimum of the reading with the least income
   above its minimum, and the tables' "Income left" follows from those. In a tie, it shows the
   corrected awards, and then the earliest day. A cap may have come from another reading.
@@ -182,7 +206,12 @@ and under the types `Line` and `Installment`.
 - A month has at most one installment. It's from `first_month` to `last_month`, and after every payment
   and every listed repayment.
 - In every reading of its month, which is every day on either set of awards, an installment keeps the
-  protected minimum. No source gives more than its cap, and no program more than its award.
+  protected minimum, with all that it clears. No program gives more than its cap or its award.
+- In every reading, direct payments are within their cap, apart from at most `clear_up_to` for each
+  debt that the installment finishes and also pays something else toward.
+- If an installment pays toward a debt and leaves some of it, that's more than `clear_up_to`, or more
+  than the installment leaves above the minimum.
+- The schedule never takes a cent more for a program than is owed to it after offsets.
 - An installment lists the awards, other income and protected minimum of one of those readings, and
   no other reading has less income above its minimum.
 
@@ -193,8 +222,8 @@ and under the types `Line` and `Installment`.
 - A debt is waived as small if, and only if, all that's left after offsets, with what has been
   repaid and written off, is within `waive_up_to`.
 - A sum is waived as unrecoverable only if, in every month of recovery, one reading had nothing left
-  above its minimum, or every source that may repay the debt had given all of its lowest cap. What
-  they gave may have gone to other debts.
+  above its minimum, or every source that may repay the debt had given at least its lowest cap. What
+  they gave may have gone to other debts, or to clearing them.
 
 **Where the proofs stop.** They start from a `Case` and from the parser's reading of each formula,
 and end at the `Review`. src/meaning.stet says what a parsed formula means. They rely on the claims
@@ -206,9 +235,12 @@ of Stet's own libraries, and say nothing about a case that's refused or a run th
   the others are accepted.
 - The order of the lines, the order in which sources and debts are taken, and that a debt is
   recovered as early as it can be.
+- The order in which debts are cleared, that clearing comes after a month's other payments and takes
+  no room from them, and that two direct payments to one program become one.
 - Which reading an installment shows in a tie.
 - That a review which was partly carried out, and is listed in `settled`, is followed by one with the
-  same offsets, the rest of the same schedule, and no more arrears or refunds to pay.
+  same offsets, the rest of the same schedule, and no more arrears or refunds to pay. That covers
+  months up to `last_month`, and the schedule may differ if a write-off clears a debt sooner.
 - Reading and writing JSON, the printed tables and the exit codes.
 - That another program can add the library and call it.
 
