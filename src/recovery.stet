@@ -94,6 +94,7 @@ spec fn is_left(left: Debts, debts: Debts, installments: [Installment]) -> Bool 
   }
 }
 
+// Adding an installment changes nothing about what the earlier ones leave.
 proof fn clears_one_more(
   plan: Plan,
   earlier: [Installment],
