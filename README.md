@@ -195,25 +195,27 @@ and under the types `Line` and `Installment`.
   not had back is due as a refund.
 
 **What has been settled**
-- Every entry is for a program that has an account, and is credited as step 3 says.
+- Every entry in `settled` is credited to its program, as step 3 of "How a review works" says.
 - Every cent of a program's repayments, less its refunds, is credited or due as a refund, exactly once.
-- What a program keeps of those, with its offsets and scheduled deductions, is never more than its
-  lines blame on late reporting. Nothing that has been repaid or written off is recovered again.
+- The repayments that a program keeps, its offsets and its scheduled payments never add up to more
+  than its lines blame on late reporting.
+- Nothing that's listed as repaid or written off is recovered again.
 
 **Recovery**
 - Offsets come only from arrears. They and deductions cross between programs only where `sharing`
   allows it.
 - A month has at most one installment. It's from `first_month` to `last_month`, and after every payment
   and every listed repayment.
-- In every reading of its month, which is every day on either set of awards, an installment keeps the
-  protected minimum, with all that it clears. No program gives more than its cap or its award.
-- In every reading, direct payments are within their cap, apart from at most `clear_up_to` for each
-  debt that the installment finishes and also pays something else toward.
-- If an installment pays toward a debt and leaves some of it, that's more than `clear_up_to`, or more
-  than the installment leaves above the minimum.
+- An installment keeps the protected minimum in every reading of its month, which is every day on
+  either set of awards. That includes any sum that clears a debt.
+- In every reading, no program gives more than its cap or its award.
+- In every reading, direct payments pass their cap only to clear debts. Each such sum is at most
+  `clear_up_to`, and finishes a debt that the month was already paying toward.
+- A debt that a month pays toward is left unfinished only if the rest is more than `clear_up_to`, or
+  doesn't fit above the minimum.
 - The schedule never takes a cent more for a program than is owed to it after offsets.
-- An installment lists the awards, other income and protected minimum of one of those readings, and
-  no other reading has less income above its minimum.
+- An installment shows the awards, other income and protected minimum of a reading with the least
+  income above its minimum.
 
 **Accounts**
 - For each program, the overpaid sum equals what's repaid, offset, scheduled and waived, and the
@@ -221,13 +223,18 @@ and under the types `Line` and `Installment`.
 - No arrears are paid out while a debt that they may repay is left.
 - A debt is waived as small if, and only if, all that's left after offsets, with what has been
   repaid and written off, is within `waive_up_to`.
-- A sum is waived as unrecoverable only if, in every month of recovery, one reading had nothing left
-  above its minimum, or every source that may repay the debt had given at least its lowest cap. What
-  they gave may have gone to other debts, or to clearing them.
+- A sum is waived as unrecoverable only if no month of recovery had room for more of it. Either one
+  of the month's readings had nothing left above its minimum, or every source that may repay the debt
+  had reached its lowest cap. The room may have gone to other debts.
 
 **Where the proofs stop.** They start from a `Case` and from the parser's reading of each formula,
 and end at the `Review`. src/meaning.stet says what a parsed formula means. They rely on the claims
 of Stet's own libraries, and say nothing about a case that's refused or a run that panics.
+
+They take the case as the whole truth. A repayment that isn't in `settled` can be collected again. And
+the minimum and the caps hold only on the two sets of awards, so not if the agency really pays less,
+as when it has stopped an award by mistake. An offset isn't limited by the minimum or the caps,
+and can withhold all of a program's arrears.
 
 **Only tested**
 - Reading formulas. Generated ones are written out and read back.
