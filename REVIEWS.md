@@ -47,3 +47,55 @@ start from examples/new-job.json unless another file is named.
 
 The limits that the owner has already confirmed, such as one low day standing for its month, aren't
 repeated here.
+
+## 2027-01-07, at 3e18b98
+
+**No bug was found.** This review looked where the one above didn't.
+
+### What was tried
+- 6,000 cases built from known awards, with the agency paying just what it had processed. Each kept its
+  answer with its changes and `sharing` listed twice, its input reordered, and its dates 400 years on.
+  The tables of payments, overpayments, arrears, refunds and offsets agreed with the JSON.
+- The 2,205 of those that had a schedule were followed to their end: reviewed again after every month
+  (9,799 reviews), then with an appeal that's won, paid out and reversed, and with the rest written off.
+  Nothing was collected or paid twice.
+- Other ways to reach a file: links, a loop of links, a slow named pipe, a pipe that doesn't block,
+  closed input and output, and names that look like options or aren't UTF-8.
+- About 120 spellings of sums, months, dates, keys and formulas, such as `"650"`, `6500e-1`, a key
+  that's repeated by an escape, comments and pasted Unicode signs.
+- The library, with 3,000 reviews in concurrent tasks, of formulas nested 198 to 201 deep. Each gave
+  the answer that it gives alone.
+- Wide cases. 1,000 programs that all share, and each count all the earlier ones, took 2 s. A million
+  tied changes or settled entries took under 1 s. A formula with 10,000 unlike fractions took 6 s. The
+  slowest was a debt with no room until 9999-12, with 15 programs and 103 facts: 28 s, against 0.3 s
+  until 2099-12.
+
+One correction to the review above: a saved review that was altered is refused only if a line or an
+installment breaks its own rule. Changing cash's `scheduled` to 4,800.00, or the offset to 1.00, goes
+unnoticed. README.md promises no such check.
+
+### For the owner to decide
+The six above still stand. These too follow README.md or NOTES.md, and come with no warning. They start
+from examples/new-job.json unless another file is named.
+
+7. **Awards that are named in `other_income` count twice.** Make it `earnings + cash + food + housing`.
+   July deducts 118.75 and shows 3,231.25 left. The household really has 2,056.25, against a minimum of
+   2,080.00. Should `other_income` be allowed to name a program?
+8. **A percentage with nothing to multiply is taken for cents.** A minimum of `2080 + 5%` is 2,080.05,
+   so July deducts 94.95, where `2080 * 105%` leaves no room at all. Caps of `25%` and `15%` deduct 0.40
+   a month, and 475.20 is waived as unrecoverable. Should a bare percentage be refused as a sum of money?
+9. **A debt that was repaid in full can be opened again.** Give food a `waive_up_to` of 200, list all
+   480.00 as repaid, and recover from 2027-03 to 2028-02. Nothing is scheduled. Now add January 2027's
+   payments of 250, 375 and 550, with a late report that makes food alone 150.00 too high. That's
+   within food's limit, but it takes 150.00 of the arrears that had repaid cash, and 150.00 is scheduled
+   for cash. Unlike a waiver, an offset has no entry in `settled` that makes it final.
+10. **A small balance that was waived takes later arrears.** In examples/second-review.json, add June's
+    payments of 250, 375 and 450, so that the agency paid housing 100.00 short. All of it is withheld
+    for the 160.00 that the first review waived. It's payable if that waiver is listed as a write-off,
+    as README.md advises, but its own example doesn't list one.
+11. **A slip in copying what was deducted goes unnoticed.** In examples/second-review.json, leave out
+    September's repayment: 290.00 is scheduled where 195.00 is owed. Or add July's payments as they were
+    after deductions (187.50, 342.50 and 550): July's 95.00 is credited twice, and 100.00 is scheduled.
+12. **Recovery can run out before the change was reported.** Let the job be reported on 2026-12-16 and
+    processed on 2026-12-20, with `last_month` 2026-11. Deductions are scheduled for July to November,
+    when the agency knew of no debt, and 1,125.00 is waived as unrecoverable.
