@@ -1,11 +1,7 @@
 # Notes
 
 ## Open questions
-- Should a debt be cleared if that would take the household below its protected minimum? The ticket
-  on `clear_up_to` lifts `max_direct_payment` and doesn't mention the minimum, so rule 4 outranks it.
-  A debt is cleared only if all that's left of it fits above the minimum. Otherwise none of it is,
-  since paying a part would pass `max_direct_payment` and still leave the case open. So a schedule
-  can still end with a token sum, as the new-job example's does, or waive one after `last_month`.
+None.
 
 ## Rules that must always hold
 1. I never pay back an overpayment that the rules blame on the agency.
@@ -26,6 +22,7 @@
     than I'm blamed for.
 12. Every cent that I repaid is credited or refunded, exactly once.
 13. Clearing a debt never takes a cent more than I still owe.
+14. My protected minimum outranks `clear_up_to`, and a debt is cleared whole or not at all.
 
 ## Other rules
 - A difference that's nobody's fault is the agency's, and isn't recovered. That includes a wrong
@@ -41,6 +38,8 @@
 - An offset or a listed repayment isn't a payment in a month of the schedule, so neither gets a debt
   cleared.
 - A debt that doesn't fit above the minimum doesn't stop a later, smaller one from being cleared.
+- In spite of `clear_up_to`, a schedule can end with a token sum, or waive one after `last_month`, if
+  that sum didn't fit above the minimum.
 - Only a repayment's month is checked, and it is even if the amount is 0. Any other settled entry
   counts whatever its month, so a refund may be dated before the repayment that it gives back.
 - A case is refused if one program's settled entries of one kind add up to more than can be counted,
