@@ -140,6 +140,33 @@ test "a minimum that's written as 2,080 is never taken for 80" {
       + "remove it, or put a space after it"
 }
 
+fn with_other_income(formula: Str) -> Case {
+  var case = example()
+  case.recovery.other_income = formula
+  case
+}
+
+fn with_minimum(formula: Str) -> Case {
+  var case = example()
+  case.recovery.protected_minimum = formula
+  case
+}
+
+test "other income that names a program is refused, even if there's nothing to recover" {
+  (formula, program) = each(
+    ("earnings + cash + food + housing", "cash"),
+    ("earnings + cash", "cash"),
+    ("earnings - if(0, housing, 0)", "housing"),
+  )
+  case = with_other_income(formula)
+  expect complaint(each(case, Case { ..case, payments: Map() }))
+    == "the other income can't use {program}, which is a program: awards are already counted"
+}
+
+test "an award is kept out of the income by adding it to the minimum" {
+  expect review(with_minimum("1530 + housing")) == review(example())
+}
+
 test "a refusal says which name is at fault" {
   var badly_named = example(), repeated = example(), changed = example(), waived = example()
   badly_named.facts["2nd job"] = 0
