@@ -12,6 +12,7 @@ pub type Formula {
   root: Expression,
   pub readonly names: Set<Text>,  // the facts and programs that it mentions
 }
+  claim @root.depends_only_on(@names)
 
 pub data DivisionByZero {}
 
@@ -61,41 +62,43 @@ pub fn is_name(text: Str) -> Bool {
 }
 
 pub fn parse(text: Str) -> Formula fails scan.ParseError {
-  var input = scan.new(text), names = Set<Text>()
-  root = parse_comparison(edit input, edit names) catch TooDeep(_) {
+  var input = scan.new(text)
+  root = parse_comparison(edit input) catch TooDeep(_) {
     fail input.error("the formula is nested too deeply")
   }
 
   input.expect_end()
+  var names = Set<Text>()
+  root.add_names(edit names)
   Formula { root, names }
 }
 
-fn parse_comparison(edit input: Scanner, edit names: Set<Text>) -> Expression {
-  left = parse_sum(edit input, edit names)
+fn parse_comparison(edit input: Scanner) -> Expression {
+  left = parse_sum(edit input)
   for comparison in Comparison.all {
     if input.eat_token(comparison.symbol) {
-      return :compare(left, comparison, parse_sum(edit input, edit names))
+      return :compare(left, comparison, parse_sum(edit input))
     }
   }
 
   left
 }
 
-fn parse_sum(edit input: Scanner, edit names: Set<Text>) -> Expression {
-  first = parse_product(edit input, edit names)
+fn parse_sum(edit input: Scanner) -> Expression {
+  first = parse_product(edit input)
   var rest = List<(Operator, Expression)>()
   while eat_operator(edit input, [:add, :subtract]) is some(operator) {
-    rest.push((operator, parse_product(edit input, edit names)))
+    rest.push((operator, parse_product(edit input)))
   }
 
   if rest.is_empty() { first } else { :chain(first, rest) }
 }
 
-fn parse_product(edit input: Scanner, edit names: Set<Text>) -> Expression {
-  first = parse_operand(edit input, edit names)
+fn parse_product(edit input: Scanner) -> Expression {
+  first = parse_operand(edit input)
   var rest = List<(Operator, Expression)>()
   while eat_operator(edit input, [:multiply, :divide]) is some(operator) {
-    rest.push((operator, parse_operand(edit input, edit names)))
+    rest.push((operator, parse_operand(edit input)))
   }
 
   if rest.is_empty() { first } else { :chain(first, rest) }
@@ -109,14 +112,14 @@ fn eat_operator(edit input: Scanner, operators: [Operator]) -> Operator? {
   none
 }
 
-fn parse_operand(edit input: Scanner, edit names: Set<Text>) -> Expression {
+fn parse_operand(edit input: Scanner) -> Expression {
   // This keeps a damaged formula from overflowing the stack. It's 200 levels of nesting, and the
   // operand inside them.
   max_depth 201
 
-  if input.eat_token("-") { return :negated(parse_operand(edit input, edit names)) }
+  if input.eat_token("-") { return :negated(parse_operand(edit input)) }
   if input.eat_token("(") {
-    inner = parse_comparison(edit input, edit names)
+    inner = parse_comparison(edit input)
     input.expect_token(")")
     return inner
   }
@@ -128,14 +131,11 @@ fn parse_operand(edit input: Scanner, edit names: Set<Text>) -> Expression {
   start = input.offset()
   word = input.eat_while(name_characters)
   if word.is_empty() { fail input.error("expected a number or a name") }
-  if not input.eat_token("(") {
-    names.add(word)
-    return :name(word)
-  }
+  if not input.eat_token("(") { return :name(word) }
 
   function = Function.all.first_where(known => known.word == word)
     else fail input.error_at(start, "there is no function named {word}")
-  var arguments: List<Expression> = [parse_comparison(edit input, edit names)]
+  var arguments: List<Expression> = [parse_comparison(edit input)]
   while input.eat_token(",") {
     // Where any number of arguments will do, nothing else would stop 1,200 from becoming 1 and 200.
     comma = input.offset() - 1
@@ -146,7 +146,7 @@ fn parse_operand(edit input: Scanner, edit names: Set<Text>) -> Expression {
       )
     }
 
-    arguments.push(parse_comparison(edit input, edit names))
+    arguments.push(parse_comparison(edit input))
   }
 
   input.expect_token(")")
@@ -170,6 +170,25 @@ fn parse_number(edit input: Scanner) -> Fraction {
   all_digits = "{whole}{decimals}"
   number = Integer.parse_decimal(all_digits, all_digits.size) else panic("these are all digits")
   Fraction.scaled(number, if input.eat_token("%") { decimals.size + 2 } else { decimals.size })
+}
+
+fn Expression.add_names(self, edit names: Set<Text>) {
+  claim names.has_all(old names) and @depends_only_on(names)
+
+  match self {
+    :number(_) => {}
+    :name(name) => names.add(name)
+    :negated(inner) => inner.add_names(edit names)
+    :compare(left, _, right) => {
+      left.add_names(edit names)
+      right.add_names(edit names)
+    }
+    :chain(first, rest) => {
+      first.add_names(edit names)
+      for (_, operand) in rest { operand.add_names(edit names) }
+    }
+    :call(_, arguments) => for argument in arguments { argument.add_names(edit names) }
+  }
 }
 
 // Works out the formula exactly. `values` has to hold each of its names.

@@ -36,6 +36,15 @@ spec fn Expression.meaning(self, scope: Scope) -> Ratio {
   }
 }
 
+// The expression comes to the same in any two scopes where these names do.
+spec fn Expression.depends_only_on(self, names: Set<Text>) -> Bool {
+  every a: Scope {
+    every b: Scope {
+      if every name in names { a.value_of(name) == b.value_of(name) } { @meaning(a) == @meaning(b) }
+    }
+  }
+}
+
 spec fn steps(rest: [(Operator, Expression)], scope: Scope) -> [(Operator, Ratio)] {
   rest.map(((operator, operand)) => (operator, operand.meaning(scope)))
 }
