@@ -23,6 +23,7 @@ None.
 12. Every cent that I repaid is credited or refunded, exactly once.
 13. Clearing a debt never takes a cent more than I still owe.
 14. My protected minimum outranks `clear_up_to`, and a debt is cleared whole or not at all.
+15. No award is counted twice in the income that keeps me above my protected minimum.
 
 ## Other rules
 - A difference that's nobody's fault is the agency's, and isn't recovered. That includes a wrong

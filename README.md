@@ -86,7 +86,7 @@ Start from [examples/new-job.json](examples/new-job.json). Money has at most two
 | `waive_up_to` | Optional, by program: a debt this small after offsets is waived. What was repaid or written off still counts toward its size. |
 | `recovery.first_month`, `last_month` | When deductions may be made. They start after the last payment, and after the last repayment in `settled`. |
 | `recovery.protected_minimum` | A formula for the monthly income that the household must keep. |
-| `recovery.other_income` | A formula for its income besides the awards, which are added for you. |
+| `recovery.other_income` | A formula for its income besides the awards, which are added for you. It's refused if it names a program anywhere. |
 | `recovery.max_deductions` | By program, a formula for the largest sum to deduct in a month, such as `25% * cash`. One that's left out gives nothing. |
 | `recovery.max_direct_payment` | A formula for the most that the household pays from its pocket in a month, apart from what clears a debt. 0 if left out. |
 | `recovery.clear_up_to` | A sum of money, such as `5`. When a month's payments leave no more than this of a debt, the household pays the rest directly in that month, if its protected minimum allows. 0 if left out. |
@@ -105,6 +105,9 @@ A formula has numbers (`12.5`, `30%`), the names of facts and programs, `+ - * /
 comparisons (`< <= = <> >= >`, which give 1 or 0), and the functions `min`, `max`, `if(test, a, b)`,
 `and`, `or`, `floor`, `ceil` and `round`. Its arithmetic is exact. If a program's rate changed, make
 the rate a fact, with a change that was reported on the day it happened.
+
+The minimum and the caps may name programs. To keep an award out of the household's income, add it to
+the minimum, as in `1530 + housing`.
 
 Write 1200 with no comma. `max(0, earnings - 1,200)` is refused, since its second comma could be
 read in two ways. A comma with a space after it always parts two arguments.
@@ -208,6 +211,8 @@ and under the types `Line` and `Installment`.
   and every listed repayment.
 - An installment keeps the protected minimum in every reading of its month, which is every day on
   either set of awards. That includes any sum that clears a debt.
+- No award is counted twice in the income that keeps the minimum: `other_income` comes to the same
+  whatever the programs pay. A fact is taken as given, even if a caseworker has put an award in it.
 - In every reading, no program gives more than its cap or its award.
 - In every reading, direct payments pass their cap only to clear debts. Each such sum is at most
   `clear_up_to`, and finishes a debt that the month was already paying toward.

@@ -8,6 +8,7 @@ pub type Problem =
   | repeated_name(name: Text)
   | bad_formula(formula: Text, error: scan.ParseError)
   | unknown_name(formula: Text, name: Text)
+  | award_in_other_income(program: Text)
   | circular_programs(names: List<Text>)
   | division_by_zero(formula: Text, month: YearMonth)
   | result_too_large(formula: Text, month: YearMonth)
@@ -32,6 +33,9 @@ pub Problem is Shown {
         "{formula}, {line}column {error.column}: {error.message}"
       }
       :unknown_name(formula, name) => "{formula} uses {name}, which isn't a fact or a program"
+      :award_in_other_income(program) => {
+        "the other income can't use {program}, which is a program: awards are already counted"
+      }
       :circular_programs(names) => "awards depend on themselves in a circle: {names.join(", ")}"
       :division_by_zero(formula, month) => "{formula} divides by zero in {month}"
       :result_too_large(formula, month) => "{formula} is too large to be money in {month}"

@@ -58,6 +58,16 @@ pub spec fn are_due(scope: Scope, programs: [Program]) -> Bool {
   }
 }
 
+// The formula comes to the same whatever the programs pay.
+pub spec fn ignores_awards(text: Text, programs: [Program]) -> Bool {
+  every scope: Scope {
+    if every name, _ in scope.awards { is_program(programs, name) } {
+      formula.cents(text, scope, :floor)
+        == formula.cents(text, Scope { facts: scope.facts, awards: Map() }, :floor)
+    }
+  }
+}
+
 // No fact has a program's name.
 pub spec fn Rulebook.fits(self, facts: Facts) -> Bool {
   every program in @programs { not facts.has(program.name) }
@@ -124,6 +134,17 @@ pub fn Rulebook.has_program(self, name: Str) -> Bool { @awards.has(name) }
 
 // Reads a formula that may use any fact or award.
 pub fn Rulebook.compile(self, title: Str, text: Str) -> Rule { Rule.new(title, text, @names) }
+
+// Returns the first program that the rule names, even in a branch that's never taken.
+pub fn Rulebook.first_program_in(self, rule: Rule) -> Text? {
+  claim if result is none { ignores_awards(rule.text, @programs) }
+
+  for name in rule.formula.names {
+    if @has_program(name) { return name }
+  }
+
+  none
+}
 
 fn Rule.new(title: Str, text: Str, known_names: Set<Text>) -> Rule {
   claim if succeeds { result.text == text }

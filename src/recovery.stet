@@ -14,7 +14,8 @@ import ./transfers {
   clear_remainders, collect, has_no_remainder, lower_of, repaid_to, taken_from,
 }
 
-// Each Text is a formula for a monthly sum, which may use any fact or award.
+// Each Text is a formula for a monthly sum, which may use any fact. All but `other_income` may use
+// awards too.
 pub data Terms {
   first_month: YearMonth,
   last_month: YearMonth,
@@ -218,9 +219,15 @@ fn Limits.new(terms: Terms, rulebook: Rulebook) -> Limits {
     max_deductions[program] = rulebook.compile("the largest deduction from {program}", text)
   }
 
+  protected_minimum = rulebook.compile("the protected minimum", terms.protected_minimum)
+  other_income = rulebook.compile("the other income", terms.other_income)
+  if rulebook.first_program_in(other_income) is some(program) {
+    fail Problem.award_in_other_income(program)
+  }
+
   Limits {
-    protected_minimum: rulebook.compile("the protected minimum", terms.protected_minimum),
-    other_income: rulebook.compile("the other income", terms.other_income),
+    protected_minimum,
+    other_income,
     max_deductions,
     max_direct_payment: rulebook.compile("the largest direct payment", terms.max_direct_payment),
     clear_up_to: terms.clear_up_to,

@@ -91,6 +91,12 @@ test "a refusal is told from the others, and is put in words" {
   expect review(Case { ..case_by_hand(), facts: Facts() }) fails :unknown_name(_, "earnings")
   expect "{Problem.totals_too_large}" == "the sums add up to more than can be counted"
 }
+
+test "a slip that would give a wrong schedule is refused" {
+  var twice = case_by_hand()
+  twice.recovery.other_income = "earnings + food"
+  expect review(twice) fails :award_in_other_income("food")
+}
 STET
 
 [ "$(stet run src/main.stet)" = 320.00 ]
