@@ -167,6 +167,35 @@ test "an award is kept out of the income by adding it to the minimum" {
   expect review(with_minimum("1530 + housing")) == review(example())
 }
 
+test "a percentage of nothing is refused in every formula" {
+  var cap = example(), chosen_cap = example(), award = example(), direct = example()
+  cap.recovery.max_deductions["cash"] = "25%"
+  chosen_cap.recovery.max_deductions["cash"] = "if(children > 1, 25%, 15%)"
+  award.programs[1].award = "max(0, 2 * children + 300 - 10%)"
+  direct.recovery.max_direct_payment = "10%"
+
+  for (case, place) in [
+    (with_minimum("2080 + 5%"), "the protected minimum, column 8"),
+    (cap, "the largest deduction from cash, column 1"),
+    (chosen_cap, "the largest deduction from cash, column 18"),
+    (award, "the award of food, column 29"),
+    (with_other_income("earnings - 7%"), "the other income, column 12"),
+    (direct, "the largest direct payment, column 1"),
+  ] {
+    expect complaint(case)
+      == "{place}: this percentage isn't of anything: multiply it by a sum, as in 25% * 400"
+  }
+}
+
+test "a percentage may be anywhere in one side of a product, a quotient or a comparison" {
+  var case = with_minimum("if(rent / earnings >= 50%, 2080, 0)")
+  case.recovery.max_deductions["cash"] = "if(children > 1, 25%, 15%) * cash"
+  case.recovery.max_deductions["food"] = "food * (100% - 85%)"
+  expect review(case) == review(example())
+  expect review(with_minimum("1040 / 50%")) == review(example())
+  expect review(with_minimum("2 * (1040 + 5%)")).schedule[0].protected_minimum == 2080.10
+}
+
 test "a refusal says which name is at fault" {
   var badly_named = example(), repeated = example(), changed = example(), waived = example()
   badly_named.facts["2nd job"] = 0
