@@ -91,7 +91,7 @@ test "a comma that could mark thousands is refused, and any other parts two argu
   expect value_of("max(1, 200)") == 200 and value_of("max(1 ,200)") == 200
   expect value_of("max(0,200)") == 200 and value_of("min(1000,200)") == 200
   expect value_of("max(1,20)") == 20 and value_of("max(1,2000)") == 2000
-  expect value_of("max(1.5,200)") == 200 and value_of("max(5%,200)") == 200
+  expect value_of("max(1.5,200)") == 200 and value_of("1 * max(5%,200)") == 200
   expect value_of("min(earnings,200)") == 200 and complaint("min(tier2,200)") == "accepted"
   expect value_of("if(children>1,200,100)") == 100
 }
@@ -237,7 +237,37 @@ fn Sample.expression(self, edit names: Set<Text>) -> Expression {
   }
 }
 
-test "a formula is read as it was written" (sample: Sample, gap: Gap) {
+// Whether it has a percentage that no `*`, `/` or comparison encloses.
+fn Sample.has_loose_percentage(self) -> Bool {
+  match self {
+    :number(_, _, is_percent) => is_percent
+    :name(_) | :arithmetic(_, :multiply | :divide, _) | :compared(_, _, _) => false
+    :negated(inner) | :bracketed(inner) => inner.has_loose_percentage()
+    :arithmetic(left, _, right) => left.has_loose_percentage() or right.has_loose_percentage()
+    :called(function, a, b, c) => {
+      arguments_of(function, [a, b, c]).any(argument => argument.has_loose_percentage())
+    }
+  }
+}
+
+// Returns a sample with the same value, which is never refused.
+fn Sample.scaled(self) -> Sample {
+  if @has_loose_percentage() { :arithmetic(self, :multiply, :number(1, 0, false)) } else { self }
+}
+
+test "a formula is refused if, and only if, it has a percentage of nothing" (sample: Sample) {
+  written = sample.written(each("", " "))
+  _ = parse(written) catch e {
+    expect sample.has_loose_percentage() and e.message.starts_with("this percentage")
+    expect written.get(written.skip(e.offset, ascii_set("0123456789. "))) == '%'
+    return
+  }
+
+  expect not sample.has_loose_percentage()
+}
+
+test "a formula is read as it was written" (generated: Sample, gap: Gap) {
+  sample = generated.scaled()
   blank = ["", " ", "\n\t"][Int(gap)]
   parsed = parse(blank + sample.written(blank) + blank)
   var names = Set<Text>()
@@ -261,7 +291,8 @@ test "an amount with commas is never read as several numbers" (
   arguments: [Sample; 3],
   amount: Thousands,
 ) {
-  written = Sample.called(function, arguments[0], arguments[1], arguments[2]).written(each("", " "))
+  call = Sample.called(function, arguments[0], arguments[1], arguments[2])
+  written = "1 * " + call.written(each("", " "))
   if not written.contains("earnings") { return }
 
   ending = each("", ".50", "%")
