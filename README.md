@@ -109,6 +109,10 @@ the rate a fact, with a change that was reported on the day it happened.
 The minimum and the caps may name programs. To keep an award out of the household's income, add it to
 the minimum, as in `1530 + housing`.
 
+A percentage has to be of something. It's refused unless it lies, at any depth, within one side of a
+`*`, a `/` or a comparison. So `25%` and `2080 + 5%` are refused: write `25% * cash` and `2080 * 105%`.
+That doesn't catch every such slip, since `2 * (1040 + 5%)` is accepted, and is 2,080.10.
+
 Write 1200 with no comma. `max(0, earnings - 1,200)` is refused, since its second comma could be
 read in two ways. A comma with a space after it always parts two arguments.
 
@@ -242,7 +246,8 @@ as when it has stopped an award by mistake. An offset isn't limited by the minim
 and can withhold all of a program's arrears.
 
 **Only tested**
-- Reading formulas. Generated ones are written out and read back.
+- Reading formulas. Generated ones are written out and read back, or refused for a percentage of
+  nothing.
 - Which cases are refused, such as those with a circle of awards or a division by zero, and that
   the others are accepted.
 - The order of the lines, the order in which sources and debts are taken, and that a debt is

@@ -61,44 +61,60 @@ pub fn is_name(text: Str) -> Bool {
   text.get(0) is some(first) and not first.is_digit() and text.skip(0, name_characters) == text.size
 }
 
+// The offset of the first percentage so far that no `*`, `/` or comparison is known to enclose. If
+// it were accepted, 25% would be taken for 25 cents.
+type LoosePercentage = Size?
+
 pub fn parse(text: Str) -> Formula fails scan.ParseError {
-  var input = scan.new(text)
-  root = parse_comparison(edit input) catch TooDeep(_) {
+  var input = scan.new(text), loose: LoosePercentage = none
+  root = parse_comparison(edit input, edit loose) catch TooDeep(_) {
     fail input.error("the formula is nested too deeply")
   }
 
   input.expect_end()
+  if loose is some(at) {
+    fail input.error_at(
+      at,
+      "this percentage isn't of anything: multiply it by a sum, as in 25% * 400",
+    )
+  }
+
   var names = Set<Text>()
   root.add_names(edit names)
   Formula { root, names }
 }
 
-fn parse_comparison(edit input: Scanner) -> Expression {
-  left = parse_sum(edit input)
+fn parse_comparison(edit input: Scanner, edit loose: LoosePercentage) -> Expression {
+  loose_before = loose
+  left = parse_sum(edit input, edit loose)
   for comparison in Comparison.all {
     if input.eat_token(comparison.symbol) {
-      return :compare(left, comparison, parse_sum(edit input))
+      right = parse_sum(edit input, edit loose)
+      loose = loose_before
+      return :compare(left, comparison, right)
     }
   }
 
   left
 }
 
-fn parse_sum(edit input: Scanner) -> Expression {
-  first = parse_product(edit input)
+fn parse_sum(edit input: Scanner, edit loose: LoosePercentage) -> Expression {
+  first = parse_product(edit input, edit loose)
   var rest = List<(Operator, Expression)>()
   while eat_operator(edit input, [:add, :subtract]) is some(operator) {
-    rest.push((operator, parse_product(edit input)))
+    rest.push((operator, parse_product(edit input, edit loose)))
   }
 
   if rest.is_empty() { first } else { :chain(first, rest) }
 }
 
-fn parse_product(edit input: Scanner) -> Expression {
-  first = parse_operand(edit input)
+fn parse_product(edit input: Scanner, edit loose: LoosePercentage) -> Expression {
+  loose_before = loose
+  first = parse_operand(edit input, edit loose)
   var rest = List<(Operator, Expression)>()
   while eat_operator(edit input, [:multiply, :divide]) is some(operator) {
-    rest.push((operator, parse_operand(edit input)))
+    rest.push((operator, parse_operand(edit input, edit loose)))
+    loose = loose_before
   }
 
   if rest.is_empty() { first } else { :chain(first, rest) }
@@ -112,20 +128,20 @@ fn eat_operator(edit input: Scanner, operators: [Operator]) -> Operator? {
   none
 }
 
-fn parse_operand(edit input: Scanner) -> Expression {
+fn parse_operand(edit input: Scanner, edit loose: LoosePercentage) -> Expression {
   // This keeps a damaged formula from overflowing the stack. It's 200 levels of nesting, and the
   // operand inside them.
   max_depth 201
 
-  if input.eat_token("-") { return :negated(parse_operand(edit input)) }
+  if input.eat_token("-") { return :negated(parse_operand(edit input, edit loose)) }
   if input.eat_token("(") {
-    inner = parse_comparison(edit input)
+    inner = parse_comparison(edit input, edit loose)
     input.expect_token(")")
     return inner
   }
 
   if input.skip_to_token() is some(next) and next.is_digit() {
-    return :number(parse_number(edit input))
+    return :number(parse_number(edit input, edit loose))
   }
 
   start = input.offset()
@@ -135,7 +151,7 @@ fn parse_operand(edit input: Scanner) -> Expression {
 
   function = Function.all.first_where(known => known.word == word)
     else fail input.error_at(start, "there is no function named {word}")
-  var arguments: List<Expression> = [parse_comparison(edit input)]
+  var arguments: List<Expression> = [parse_comparison(edit input, edit loose)]
   while input.eat_token(",") {
     // Where any number of arguments will do, nothing else would stop 1,200 from becoming 1 and 200.
     comma = input.offset() - 1
@@ -146,7 +162,7 @@ fn parse_operand(edit input: Scanner) -> Expression {
       )
     }
 
-    arguments.push(parse_comparison(edit input))
+    arguments.push(parse_comparison(edit input, edit loose))
   }
 
   input.expect_token(")")
@@ -164,12 +180,15 @@ fn could_mark_thousands(before: Str, after: Str) -> Bool {
   1 <= thousands <= 999 and after.skip(0, digits) == 3
 }
 
-fn parse_number(edit input: Scanner) -> Fraction {
+fn parse_number(edit input: Scanner, edit loose: LoosePercentage) -> Fraction {
+  start = input.offset()
   whole = input.eat_while(digits)
   decimals = if input.eat(".") { input.eat_while(digits) } else { "" }
   all_digits = "{whole}{decimals}"
   number = Integer.parse_decimal(all_digits, all_digits.size) else panic("these are all digits")
-  Fraction.scaled(number, if input.eat_token("%") { decimals.size + 2 } else { decimals.size })
+  if not input.eat_token("%") { return Fraction.scaled(number, decimals.size) }
+  loose = loose else start
+  Fraction.scaled(number, decimals.size + 2)
 }
 
 fn Expression.add_names(self, edit names: Set<Text>) {
