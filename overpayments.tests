@@ -196,6 +196,27 @@ test "a percentage may be anywhere in one side of a product, a quotient or a com
   expect review(with_minimum("2 * (1040 + 5%)")).schedule[0].protected_minimum == 2080.10
 }
 
+test "a comma between two digits is refused, whatever it was meant for" {
+  var award = example()
+  award.programs[0].award = "if(earnings > 1,200, 650)"
+
+  for (case, place) in [
+    (with_minimum("min(2080,50, 1500 + 290 * children)"), "the protected minimum, column 9"),
+    (with_minimum("if(children,2080,0)"), "the protected minimum, column 17"),
+    (with_minimum("2,080"), "the protected minimum, column 2"),
+    (award, "the award of cash, column 16"),
+  ] {
+    expect complaint(case)
+      == "{place}: this comma may be part of a number: "
+        + "write the number without a comma, or put a space after it"
+  }
+}
+
+test "a comma with a digit on just one side parts two arguments" {
+  minimum = each("if(children,2080, 0)", "max(2080,children)")
+  expect review(with_minimum(minimum)) == review(example())
+}
+
 test "a refusal says which name is at fault" {
   var badly_named = example(), repeated = example(), changed = example(), waived = example()
   badly_named.facts["2nd job"] = 0
