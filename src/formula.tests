@@ -171,12 +171,9 @@ fn Sample.precedence(self) -> Int {
   }
 }
 
-const symbols = ascii_set(" (),%+-*/<>=")
-
 // With a bare comma between them, these would look like one number, which is refused.
 fn would_join(left: Str, right: Str) -> Bool {
-  left.split_in(symbols).last()?.to_int() is some(1..=999)
-    and right.cut('.').0.split_in(symbols).first()?.to_int() is some(100..=999)
+  left[left.size - 1].is_digit() and right[0].is_digit()
 }
 
 // Adds parentheses only if the sample binds less tightly than `needed`.
@@ -202,7 +199,7 @@ fn Sample.written(self, gap: Str, needed: Int = 0) -> Text {
       arguments = arguments_of(function, [a, b, c]).map(argument => argument.written(gap))
       var list = arguments[0]
       for next in arguments[1..] {
-        needs_space = gap == "" and function != :choose and would_join(list, next)
+        needs_space = gap == "" and would_join(list, next)
         list.add(if needs_space { ", {next}" } else { "{gap},{gap}{next}" })
       }
 
@@ -298,4 +295,23 @@ test "an amount with commas is never read as several numbers" (
   ending = each("", ".50", "%")
   expect complaint(written.replace("earnings", "{amount}{ending}")) == "accepted"
   expect complaint(written.replace("earnings", "{amount.with_commas()}{ending}")) != "accepted"
+}
+
+// It may be a decimal comma, or mark a group of any size.
+test "a comma that's put between any two digits is refused there" (sample: Sample, pick: Size) {
+  written = "{sample.scaled().written(each("", " "))} + tier12"
+  places = List
+    .filled_by(written.size, at => at)
+    .filter(at => at > 0 and written[at - 1].is_digit() and written[at].is_digit())
+  at = places[pick % places.size]
+  expect complaint("{written[..at]},{written[at..]}")
+    .starts_with("{at + 1}: this comma may be part of a number")
+}
+
+// Here the call has just the arguments that it needs, so nothing else is wrong with it.
+test "two arguments are never read out of what looks like one number" (sample: Sample) {
+  spaced = sample.scaled().written("")
+  tight = spaced.replace(", ", ",")
+  expect complaint(spaced) == "accepted"
+  expect tight == spaced or complaint(tight).contains("this comma may be part of a number")
 }
