@@ -63,6 +63,4 @@ None.
   room. The months after the last debt is repaid aren't worked out, so they can't refuse a case.
 - In a formula, `round` takes a half away from zero, so `round(-2.5)` is -3. `if`, `and` and `or` work
   out only the arguments that they need, so they can guard a division.
-- In `min`, `max`, `and` and `or`, a comma is refused if it stands right between a whole number from
-  1 to 999 and exactly three digits. `if` has a fixed number of arguments, so `if(test,100,200)` is fine.
 - A name has only ASCII letters, digits and `_`, and doesn't begin with a digit.

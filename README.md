@@ -113,8 +113,9 @@ A percentage has to be of something. It's refused unless it lies, at any depth, 
 `*`, a `/` or a comparison. So `25%` and `2080 + 5%` are refused: write `25% * cash` and `2080 * 105%`.
 That doesn't catch every such slip, since `2 * (1040 + 5%)` is accepted, and is 2,080.10.
 
-Write 1200 with no comma. `max(0, earnings - 1,200)` is refused, since its second comma could be
-read in two ways. A comma with a space after it always parts two arguments.
+Write 1200 with no comma, and 2080.50 with a point. A comma with a digit directly on each side is
+refused, even in `if(test,100,200)` or `min(tier2,200)`. One with a space after it always parts two
+arguments.
 
 ## How a review works
 
@@ -247,7 +248,7 @@ and can withhold all of a program's arrears.
 
 **Only tested**
 - Reading formulas. Generated ones are written out and read back, or refused for a percentage of
-  nothing.
+  nothing or a comma between two digits.
 - Which cases are refused, such as those with a circle of awards or a division by zero, and that
   the others are accepted.
 - The order of the lines, the order in which sources and debts are taken, and that a debt is

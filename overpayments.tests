@@ -137,7 +137,7 @@ test "a minimum that's written as 2,080 is never taken for 80" {
   case.recovery.protected_minimum = "max(2,080, 290 * children)"
   expect complaint(case)
     == "the protected minimum, column 6: this comma may be part of a number: "
-      + "remove it, or put a space after it"
+      + "write the number without a comma, or put a space after it"
 }
 
 fn with_other_income(formula: Str) -> Case {

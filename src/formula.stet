@@ -67,6 +67,7 @@ type LoosePercentage = Size?
 
 pub fn parse(text: Str) -> Formula fails scan.ParseError {
   var input = scan.new(text), loose: LoosePercentage = none
+  check_commas(input)
   root = parse_comparison(edit input, edit loose) catch TooDeep(_) {
     fail input.error("the formula is nested too deeply")
   }
@@ -82,6 +83,20 @@ pub fn parse(text: Str) -> Formula fails scan.ParseError {
   var names = Set<Text>()
   root.add_names(edit names)
   Formula { root, names }
+}
+
+// Nothing else would stop 1,200 or 2080,50 from being read as two arguments.
+fn check_commas(input: Scanner) {
+  text = input.text
+  for at in 1..text.size - 1 {
+    if text[at] == ',' and text[at - 1].is_digit() and text[at + 1].is_digit() {
+      fail input.error_at(
+        at,
+        "this comma may be part of a number: "
+          + "write the number without a comma, or put a space after it",
+      )
+    }
+  }
 }
 
 fn parse_comparison(edit input: Scanner, edit loose: LoosePercentage) -> Expression {
@@ -152,32 +167,13 @@ fn parse_operand(edit input: Scanner, edit loose: LoosePercentage) -> Expression
   function = Function.all.first_where(known => known.word == word)
     else fail input.error_at(start, "there is no function named {word}")
   var arguments: List<Expression> = [parse_comparison(edit input, edit loose)]
-  while input.eat_token(",") {
-    // Where any number of arguments will do, nothing else would stop 1,200 from becoming 1 and 200.
-    comma = input.offset() - 1
-    if function.arity is none and could_mark_thousands(input.text[..comma], input.rest) {
-      fail input.error_at(
-        comma,
-        "this comma may be part of a number: remove it, or put a space after it",
-      )
-    }
-
-    arguments.push(parse_comparison(edit input, edit loose))
-  }
-
+  while input.eat_token(",") { arguments.push(parse_comparison(edit input, edit loose)) }
   input.expect_token(")")
   if function.arity is some(arity) and arguments.size != arity {
     fail input.error_at(start, "{word} takes {arity.with_noun("argument", "arguments")}")
   }
 
   :call(function, arguments)
-}
-
-// Returns whether a comma between these two texts could be the one in a number such as 1,200.
-fn could_mark_thousands(before: Str, after: Str) -> Bool {
-  start = before.bytes.find_last_where(c => not name_characters.has(c) and c != '.') else -1
-  thousands = before.bytes[start + 1..].parse_digits(10) else return false
-  1 <= thousands <= 999 and after.skip(0, digits) == 3
 }
 
 fn parse_number(edit input: Scanner, edit loose: LoosePercentage) -> Fraction {

@@ -83,17 +83,25 @@ test "rounding to a number of places is refused, and not taken for rounding to a
   expect complaint("{word}(1.234, 2)") == "1: {word} takes 1 argument"
 }
 
-test "a comma that could mark thousands is refused, and any other parts two arguments" {
+test "a comma between two digits is refused, and any other parts two arguments" {
   expect complaint("max(0, earnings - 1,200)").starts_with("20: this comma may be part of a number")
   expect complaint("min(999,000.5)").starts_with("8: this comma may be part of a number")
-  expect complaint("if(1, 1,200, 0)") == "1: if takes 3 arguments"
+  for text in [
+    "1,2",
+    "if(1, 1,200, 0)",
+    "max(0,200)",
+    "min(1000,200)",
+    "max(1,20)",
+    "max(1,2000)",
+    "max(1.5,200)",
+    "min(tier2,200)",
+    "if(children>1,200,100)",
+  ] {
+    expect complaint(text).contains("this comma may be part of a number")
+  }
 
   expect value_of("max(1, 200)") == 200 and value_of("max(1 ,200)") == 200
-  expect value_of("max(0,200)") == 200 and value_of("min(1000,200)") == 200
-  expect value_of("max(1,20)") == 20 and value_of("max(1,2000)") == 2000
-  expect value_of("max(1.5,200)") == 200 and value_of("1 * max(5%,200)") == 200
-  expect value_of("min(earnings,200)") == 200 and complaint("min(tier2,200)") == "accepted"
-  expect value_of("if(children>1,200,100)") == 100
+  expect value_of("1 * max(5%,200)") == 200 and value_of("min(earnings,200)") == 200
 }
 
 test "a name may have capitals, digits and underscores" {
@@ -292,9 +300,12 @@ test "an amount with commas is never read as several numbers" (
   written = "1 * " + call.written(each("", " "))
   if not written.contains("earnings") { return }
 
-  ending = each("", ".50", "%")
-  expect complaint(written.replace("earnings", "{amount}{ending}")) == "accepted"
-  expect complaint(written.replace("earnings", "{amount.with_commas()}{ending}")) != "accepted"
+  // The amount's digits may now be next to a comma between arguments, which needs a space.
+  (ending, spaced) = (each("", ".50", "%"), written.replace(",", ", "))
+  expect complaint(spaced.replace("earnings", "{amount}{ending}")) == "accepted"
+  for text in [written, spaced] {
+    expect complaint(text.replace("earnings", "{amount.with_commas()}{ending}")) != "accepted"
+  }
 }
 
 // It may be a decimal comma, or mark a group of any size.

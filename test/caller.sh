@@ -93,11 +93,13 @@ test "a refusal is told from the others, and is put in words" {
 }
 
 test "a slip that would give a wrong schedule is refused" {
-  var twice = case_by_hand(), cents = case_by_hand()
+  var twice = case_by_hand(), cents = case_by_hand(), split = case_by_hand()
   twice.recovery.other_income = "earnings + food"
   expect review(twice) fails :award_in_other_income("food")
   cents.recovery.protected_minimum = "800 + 5%"
   expect review(cents) fails :bad_formula("the protected minimum", _)
+  split.programs[0].award = "min(600,50, 600 - earnings)"
+  expect review(split) fails :bad_formula("the award of cash", _)
 }
 STET
 
