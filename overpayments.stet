@@ -5,7 +5,7 @@ import json { Json }
 import time { YearMonth, days_between }
 import ./src/forecast { Forecast }
 import ./src/household { History, Record }
-import ./src/ledger
+import ./src/ledger { assessed_on }
 import ./src/money
 import ./src/problem
 import ./src/programs { Rulebook }
@@ -186,6 +186,13 @@ spec fn Case.was_reported_in_time(self) -> Bool {
   )
 }
 
+// The household isn't in the clear over the change in some month that's reviewed.
+spec fn Case.blames(self, change: Change) -> Bool {
+  any month, _ in @payments {
+    not @blame.excuses(change, assessed_on(month, @assessment_day))
+  }
+}
+
 spec fn Case.record(self) -> Record { Record { starting_facts: @facts, changes: @changes } }
 
 spec fn Case.plan(self) -> Plan {
@@ -343,6 +350,15 @@ pub fn review(case: Case) -> Review fails Problem {
     every installment in result.schedule {
       every entry in case.settled {
         if entry.kind is :repayment { entry.month < installment.month }
+      }
+    }
+  }
+
+  // Nor is one before the month in which a change that the household is blamed for was reported.
+  claim if succeeds {
+    every installment in result.schedule {
+      every change in case.changes {
+        if case.blames(change) { change.reported.year_month() <= installment.month }
       }
     }
   }
