@@ -24,6 +24,8 @@ None.
 13. Clearing a debt never takes a cent more than I still owe.
 14. My protected minimum outranks `clear_up_to`, and a debt is cleared whole or not at all.
 15. No award is counted twice in the income that keeps me above my protected minimum.
+16. Nothing is scheduled for a month before the one in which I reported a change that I'm blamed for
+    in a month of `payments`.
 
 ## Other rules
 - A difference that's nobody's fault is the agency's, and isn't recovered. That includes a wrong
@@ -50,8 +52,10 @@ None.
 - Of two changes to one fact on one day, the later report corrects the earlier. If they were also
   reported on one day and disagree, the case is refused.
 - A change may be reported before it happens, but not processed before it's reported.
-- The schedule allows for changes dated in the future, and may start before a change was reported.
-  A deduction doesn't lower the award that another program counts as income.
+- The schedule allows for changes dated in the future. A deduction doesn't lower the award that
+  another program counts as income.
+- A blamed change holds recovery back even if it altered no award, or a later change replaced it. If
+  several do, the refusal names the latest report.
 - In the schedule, fractions of a cent go to the household. A negative minimum or cap counts as 0,
   and negative other income counts as a loss.
 - When there isn't enough for every debt, programs repay themselves in the order that they're listed.

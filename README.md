@@ -84,7 +84,7 @@ Start from [examples/new-job.json](examples/new-job.json). Money has at most two
 | `blame.agency_grace_days` | How long the agency has to act on a late report. 0 if left out. |
 | `sharing` | Optional pairs: the arrears and awards of `from` may repay an overpayment of `to`. |
 | `waive_up_to` | Optional, by program: a debt this small after offsets is waived. What was repaid or written off still counts toward its size. |
-| `recovery.first_month`, `last_month` | When deductions may be made. They start after the last payment, and after the last repayment in `settled`. |
+| `recovery.first_month`, `last_month` | When deductions may be made. They start after the last payment, and after the last repayment in `settled`, and not before a late report (see below). |
 | `recovery.protected_minimum` | A formula for the monthly income that the household must keep. |
 | `recovery.other_income` | A formula for its income besides the awards, which are added for you. It's refused if it names a program anywhere. |
 | `recovery.max_deductions` | By program, a formula for the largest sum to deduct in a month, such as `25% * cash`. One that's left out gives nothing. |
@@ -136,6 +136,11 @@ arguments.
    repaid and written off. The rest is deducted as early as it can be from the income above the
    protected minimum, by the same routes, and last by direct payment. A month with no room is left
    out. What's still owed after the last month is waived as unrecoverable.
+
+**Recovery waits for a late report.** If the household is blamed for a change on the assessment day of
+any month in `payments`, `first_month` can't be before the month in which that change was reported. Such
+a case is refused even if nothing is owed. Recovery may start in the month of the report, and no other
+change limits it.
 
 **The limit of `settled`.** Settled sums count by program, and aren't matched to the months that
 caused them. So keep every month of the earlier review in `payments`, or what was repaid for a missing
@@ -214,6 +219,8 @@ and under the types `Line` and `Installment`.
   allows it.
 - A month has at most one installment. It's from `first_month` to `last_month`, and after every payment
   and every listed repayment.
+- No installment is before the month in which a change was reported, if the household is blamed for
+  that change in a month of `payments`.
 - An installment keeps the protected minimum in every reading of its month, which is every day on
   either set of awards. That includes any sum that clears a debt.
 - No award is counted twice in the income that keeps the minimum: `other_income` comes to the same

@@ -396,6 +396,7 @@ pub fn review(case: Case) -> Review fails Problem {
   names = case.programs.map(program => program.name)
   routes = transfers.permitted_routes(names, case.sharing)
   check_terms(case, rulebook)
+  check_reports(case)
   settlements.check(case.settled, rulebook, case.recovery.first_month)
 
   lines = ledger.recalculate(rulebook, history, case.payments, case.blame, case.assessment_day)
@@ -523,6 +524,29 @@ fn check_terms(case: Case, rulebook: Rulebook) {
   // A payment that has been made can't have anything deducted from it.
   for month, _ in case.payments {
     if month >= case.recovery.first_month { fail Problem.recovery_in_paid_month(month) }
+  }
+}
+
+// Until a late change was reported, the agency knew of no debt to recover. The refusal names the
+// latest report, so that `first_month` has to be moved only once.
+fn check_reports(case: Case) {
+  proved require every month, _ in case.payments { month < case.recovery.first_month }
+  proved require case.changes.all(change => change.is_in_order())
+
+  claim fails == any change in case.changes {
+    case.blames(change) and case.recovery.first_month < change.reported.year_month()
+  }
+
+  // Such a report is after every payment, so blame that began for one lasts until the last.
+  last_paid = case.payments.keys().max() else return
+  day = assessed_on(last_paid, case.assessment_day)
+  unreported = case.changes.filter(change => {
+    case.recovery.first_month < change.reported.year_month()
+      and case.blame.blames_household(change, day)
+  })
+
+  if unreported.max_by(change => change.reported) is some(latest) {
+    fail Problem.recovery_before_report(latest.fact, latest.reported)
   }
 }
 

@@ -334,8 +334,14 @@ test "a case may run from the first day of the calendar to the last" {
   case.assessment_day = 31
   case.recovery.first_month = YearMonth { year: 9999, month: 11 }
   case.recovery.last_month = YearMonth { year: 9999, month: 12 }
-  cash = review(case).accounts[0]
+  expect review(case) fails :recovery_before_report("earnings", _)
+
+  var earlier = copy case, later = copy case
+  earlier.changes[0].reported = Date { year: 9999, month: 11, day: 30 }
+  cash = review(earlier).accounts[0]
   expect cash.offset == 320 and cash.scheduled == 190 and cash.waived.unrecoverable == 1090
+  later.recovery.first_month = later.recovery.last_month
+  expect review(later).accounts[0].scheduled == 95
 
   case.blame.report_within_days = Int.max_value()
   expect review(case).accounts[0].waived.agency_delay == 1600

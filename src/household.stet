@@ -26,6 +26,10 @@ pub fn Change.is_processed_by(self, day: Date) -> Bool {
   @processed is some(processed) and days_between(processed, day) >= 0
 }
 
+pub spec fn Change.is_in_order(self) -> Bool {
+  not (@processed is some(processed) and processed < @reported)
+}
+
 // The ways that a household is in the clear over a change, for an award that's set on `day`.
 pub spec fn BlameRules.excuses(self, change: Change, day: Date) -> Bool {
   days_between(change.happened, change.reported) <= @report_within_days
@@ -99,6 +103,8 @@ pub fn History.new(starting_facts: Facts, changes: [Change]) -> History {
   claim if succeeds {
     identical(result.record(), Record { starting_facts, changes })
   }
+
+  claim if succeeds { changes.all(change => change.is_in_order()) }
 
   var values = Map<(Text, Date, Date), Fact>()
   for change in changes {

@@ -111,6 +111,26 @@ fn World.is_processed(self, event: Event, day: Int) -> Bool {
   event.to_process is some(wait) and @reported(event) + wait <= day
 }
 
+fn World.is_blamed(self, event: Event, day: Int) -> Bool {
+  event.to_report > @report_within
+    and @happened(event) <= day < @reported(event) + @grace
+    and not @is_processed(event, day)
+}
+
+fn World.starts_too_soon(self) -> Bool {
+  end_of_first_month = month_lengths[..@first_recovery() + 1].sum()
+  @events.any(event => {
+    @reported(event) >= end_of_first_month
+      and @paydays.any(payday => @is_blamed(event, @day_in(payday.month)))
+  })
+}
+
+// Puts recovery off until the first month that isn't refused. The longest pause is always enough.
+pub fn World.after_reports(take self) -> World {
+  while @starts_too_soon() { @pause += 1 }
+  self
+}
+
 fn World.fact(self, what: Circumstance, day: Int, counts: fn(Event) -> Bool) -> Int {
   events = @events.filter(event => event.what == what and @happened(event) <= day and counts(event))
   latest = events.max_by(event => (@happened(event), event.to_report))
@@ -287,12 +307,7 @@ fn World.story(self, entries: [Entry]) -> List<Text> {
     payday = @payday(month) else continue
     day = @day_in(month)
     due = @awards(day, _ => true)
-    expected = @awards(day, event => {
-      event.to_report <= @report_within
-        or @reported(event) + @grace <= day
-        or @is_processed(event, day)
-    })
-
+    expected = @awards(day, event => not @is_blamed(event, day))
     for at in 0..@size() {
       difference = @paid(payday, at) - due[at]
       late = (expected[at] - due[at]).clamp(min(difference, 0), max(difference, 0))
@@ -503,6 +518,11 @@ fn expect_as_modeled(world: World, entries: [Entry] = []) {
   if world.has_conflict() {
     expect review(world.case(entries)) fails :conflicting_changes(_, _)
     return
+  }
+
+  if world.starts_too_soon() {
+    expect review(world.case(entries)) fails :recovery_before_report(_, _)
+    return expect_as_modeled(world.after_reports(), entries)
   }
 
   if world.refuses(entries) {

@@ -20,6 +20,7 @@ pub type Problem =
   | totals_too_large
   | recovery_ends_before_it_starts
   | recovery_in_paid_month(month: YearMonth)
+  | recovery_before_report(fact: Text, reported: Date)
   | repayment_during_recovery(month: YearMonth)
   | refunds_exceed_repayments(program: Text)
 
@@ -51,6 +52,10 @@ pub Problem is Shown {
       :totals_too_large => "the sums add up to more than can be counted"
       :recovery_ends_before_it_starts => "recovery's last month is before its first"
       :recovery_in_paid_month(month) => "recovery has to start after {month}, which has been paid"
+      :recovery_before_report(fact, reported) => {
+        "recovery can't start before {reported.year_month()}, "
+          + "since the change to {fact} wasn't reported until {reported}"
+      }
       :repayment_during_recovery(month) => {
         "recovery has to start after {month}, which has a repayment"
       }

@@ -83,7 +83,8 @@ test "nothing is collected or paid twice" (
   months: Months,
   writes_off: WriteOffs,
 ) {
-  world = if wage is some(level) { generated.with_late_job(level) } else { generated }
+  drawn = if wage is some(level) { generated.with_late_job(level) } else { generated }
+  world = drawn.after_reports()
   if world.has_conflict() { return }
   expect_nothing_twice(world.case(), months, writes_off)
   expect_nothing_twice(world.case(world.acceptable(entries)), months, writes_off)
@@ -96,7 +97,7 @@ test "nor is anything that's cleared" (
   months: Months,
   writes_off: WriteOffs,
 ) {
-  world = generated.with_slow_recovery(spare, limit)
+  world = generated.with_slow_recovery(spare, limit).after_reports()
   if world.has_conflict() { return }
   expect_nothing_twice(world.case(), months, writes_off)
 }

@@ -100,6 +100,10 @@ test "a slip that would give a wrong schedule is refused" {
   expect review(cents) fails :bad_formula("the protected minimum", _)
   split.programs[0].award = "min(600,50, 600 - earnings)"
   expect review(split) fails :bad_formula("the award of cash", _)
+
+  var too_soon = case_by_hand()
+  too_soon.changes[0].reported = Date { year: 2026, month: 4, day: 1 }
+  expect review(too_soon) fails :recovery_before_report("earnings", Date { month: 4, day: 1, .. })
 }
 STET
 

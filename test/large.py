@@ -55,9 +55,9 @@ case = {
     },
     "facts": {"earnings": 0, "costs": 0},
     "changes": [
-        {"fact": "earnings", "value": n, "happened": date(9 * n), "reported": date(9 * n + delay)}
+        {"fact": "earnings", "value": n, "happened": date(9 * n), "reported": reported}
         for n in range(2000)
-        for delay in [5 if n == 100 else 20000]
+        for reported in [date(9 * n + 5) if n == 100 else "2026-01-31"]
     ] + [
         {"fact": "costs", "value": costs, "happened": day, "reported": day}
         for month in recovery
@@ -76,6 +76,10 @@ def review_of(case):
     run = subprocess.run(command, input=json.dumps(case), stdout=subprocess.PIPE, text=True, check=True)
     return json.loads(run.stdout, parse_float=Decimal)
 
+
+too_soon = {**case, "changes": case["changes"] + [{**case["changes"][1], "reported": "2026-02-01"}]}
+run = subprocess.run([os.environ["PROGRAM"]], input=json.dumps(too_soon), capture_output=True, text=True)
+assert (run.returncode, run.stdout) == (1, "") and "earnings wasn't reported until 2026-02-01" in run.stderr
 
 review = review_of(case)
 assert len(review["lines"]) == 50 * 600 and review["offsets"] and review["schedule"]

@@ -62,7 +62,7 @@ fn expected_tables(outcome: Review) -> List<List<Text>> {
 test "the tables show each of a review's figures in its place" (generated: World, wage: Level?) {
   world = if wage is some(level) { generated.with_late_job(level) } else { generated }
   if world.has_conflict() { return }
-  outcome = review(world.case())
+  outcome = review(world.after_reports().case())
   expect tables(text(outcome)) == expected_tables(outcome)
 }
 
@@ -71,7 +71,7 @@ test "so do those of a case with settled entries" (
   wage: Level,
   entries: List<Entry>,
 ) {
-  world = generated.with_late_job(wage)
+  world = generated.with_late_job(wage).after_reports()
   if world.has_conflict() { return }
 
   // One entry alone is enough to bring the other columns, unless it has no effect.
