@@ -69,6 +69,55 @@ test "a bad case prints no review, and exits with 1" with scenarios {
   })
 }
 
+// Expects the case to be refused in words that have each of `names`, on many lines and on one.
+fn expect_named(case: Str, names: [Str]) {
+  for input in [case, case.replace("\n", "")] {
+    result = run_command("", input)
+    expect result.exit_code == 1 and result.stdout == ""
+    for name in names { expect result.stderr.contains(name) }
+  }
+}
+
+test "a refusal names the month, program, fact or unknown field" with scenarios {
+  with_tool(() => {
+    march = `"2026-03": { "cash": 650, "food": `
+    expect_named(example().replace(march + "295", march + "-5"), ["2026-03", "food"])
+    expect_named(example().replace(march + "295", march + "295.005"), ["2026-03", "food"])
+    expect_named(example().replace(`"housing": 200`, `"housing": -5`), ["housing"])
+    expect_named(example().replace(`"rent": 800`, `"rent": "x"`), ["rent"])
+    expect_named(example().replace(`"2026-03"`, `"2026-13"`), ["2026-13"])
+    expect_named(example().replace(`"2027-06"`, `"2027-13"`), ["last_month", "2027-13"])
+    expect_named(example().replace(`"other_income"`, `"zebra": 1, "other_income"`), ["zebra"])
+  })
+}
+
+test "an entry of a list is named by what it's about" with scenarios {
+  with_tool(() => {
+    expect run_command("", input: example().replace(`"value": 1000`, `"value": "x"`))
+      == refusal(`"changes[0].value": must be a number (fact: "earnings")`)
+    expect_named(example().replace(`"value": 1000`, `"value": 1, "value": 2`), ["earnings"])
+    expect_named(example_with_entry(repayment.replace("2026-06", "2026-13")), ["2026-13", "cash"])
+  })
+}
+
+test "a name is spelled as the case has it, with control characters escaped" with scenarios {
+  with_tool(() => {
+    for (written, shown) in [
+      ("loyer payé", "loyer payé"),
+      (`pay\u00e9`, `pay\u00e9`),
+      (`a\n\u001b[2J`, `a\n\u001b[2J`),
+      ("a{Char(u8(0x7f))}b", `a\x7fb`),
+    ] {
+      expect run_command("", input: example().replace(`"rent": 800`, "\"{written}\": true"))
+        == refusal("\"facts.{shown}\": must be a number")
+    }
+
+    case = example().replace(`"fact": "earnings"`, `"fact": "a\n\u001b[2J"`).replace("1000", "true")
+    expect run_command("", input: case)
+      == refusal(`"changes[0].value": must be a number (fact: "a\n\u001b[2J")`)
+  })
+}
+
 fn example_with_entry(fields: Str) -> Text {
   example().replace(`"payments"`, `"settled": [{` + fields + `}], "payments"`)
 }
