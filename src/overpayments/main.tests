@@ -1,4 +1,5 @@
 // These tests run the real main on a simulated machine.
+import time { YearMonth }
 import server/scenarios { CommandResult, run_command, start_command }
 
 const example_case: [u8] = embed "../../examples/new-job.json"
@@ -88,6 +89,52 @@ test "a refusal names the month, program, fact or unknown field" with scenarios 
     expect_named(example().replace(`"2026-03"`, `"2026-13"`), ["2026-13"])
     expect_named(example().replace(`"2027-06"`, `"2027-13"`), ["last_month", "2027-13"])
     expect_named(example().replace(`"other_income"`, `"zebra": 1, "other_income"`), ["zebra"])
+  })
+}
+
+// A value in a case, with the names that a caseworker would look for it by.
+data Place { path: List<Text>, names: List<Text>, is_object: Bool }
+
+fn add_places(node: json.Node, path: [Text], names: [Text], edit places: List<Place>) {
+  places.push(Place { path, names, is_object: node.value() is :object(_) })
+  match node.value() {
+    :object(members) => for member in members {
+      add_places(member.value, path + [member.name], names + [member.name], edit places)
+    }
+    :list(items) => for at, item in items.list() {
+      add_places(item, path + ["{at}"], names, edit places)
+    }
+    else => {}
+  }
+}
+
+fn is_month(text: Str) -> Bool { YearMonth.read(text) is not none }
+
+// The months, programs and facts that the entry of a list at this path has.
+fn names_in_entry(case: json.Tree, path: [Text]) -> List<Text> {
+  [list, index, _] = path else return []
+  entry = case.at(list).item(index.to_int() else return [])
+  entry.entries()
+    .filter_map(member => member.value.as_text())
+    .filter(text => text is "cash" | "food" | "housing" | "earnings" or is_month(text))
+    .map(text => Text(text))
+}
+
+test "whichever value is wrong, or object has a strange field, it's named" with scenarios {
+  with_tool(() => {
+    case = json.parse(second_case).tree()
+    var places = List<Place>()
+    add_places(case.root(), [], [], edit places)
+
+    for place in places {
+      path = if place.is_object { place.path + ["zebra"] } else { place.path }
+      var damaged = copy case
+      expect damaged.put_at(path.map(step => step[..]), :bool(true))
+      names = place.names
+        + names_in_entry(damaged, path)
+        + if place.is_object { ["zebra"] } else { [] }
+      expect_named(json.pretty(damaged.json()), names.map(name => name[..]))
+    }
   })
 }
 
