@@ -14,6 +14,15 @@ settled, and says what must be refunded.
 It exits with 1 if the case is refused, 2 if it can't be read or an option is wrong, and 3 if the
 output was lost. A reader that closes the pipe ends it with 141.
 
+A refusal names the month, program, fact or unknown field that it's about, as the case spells it and
+with any control characters escaped:
+
+    overpayments: "payments.2026-03.food": must be at least 0
+    overpayments: "changes[0].value": must be a number (fact: "earnings")
+
+A file that isn't JSON is refused with the byte where it goes wrong. Totals that are too large to count
+are refused without a name.
+
 In the example, a job that began in January is reported in March and processed in May. Cash was
 overpaid by 1,600, which also made food 320 too low. The agency's 800 is waived, the food arrears
 offset 320, and the last 480 is deducted over six months.
@@ -266,7 +275,7 @@ and can withhold all of a program's arrears.
 - That a review which was partly carried out, and is listed in `settled`, is followed by one with the
   same offsets, the rest of the same schedule, and no more arrears or refunds to pay. That covers
   months up to `last_month`, and the schedule may differ if a write-off clears a debt sooner.
-- Reading and writing JSON, the printed tables and the exit codes.
+- Reading and writing JSON, the printed tables, the words of a refusal and the exit codes.
 - That another program can add the library and call it.
 
 The tests include a comparison with an independent model on generated cases, and an audit of a very

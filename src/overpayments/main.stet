@@ -7,6 +7,7 @@ import io
 import json
 import overpayments { Case }
 import system
+import ./refusal
 import ./report
 
 // Recalculates a household's benefits, and says what is recovered, waived and owed.
@@ -29,7 +30,7 @@ fn main() -> u8 {
   }
 
   // Reading is strict, so that a misspelled rule isn't silently left out.
-  case = json.decode_strict<Case>(input) catch e { return report_error(1, "{e}") }
+  case = json.decode_strict<Case>(input) catch e { return report_error(1, refusal.text(e, input)) }
   review = overpayments.review(case) catch e { return report_error(1, "{e}") }
 
   output = if options.as_json {

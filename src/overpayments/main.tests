@@ -149,14 +149,15 @@ test "an entry of a list is named by what it's about" with scenarios {
 
 test "a name is spelled as the case has it, with control characters escaped" with scenarios {
   with_tool(() => {
-    for (written, shown) in [
-      ("loyer payé", "loyer payé"),
-      (`pay\u00e9`, `pay\u00e9`),
-      (`a\n\u001b[2J`, `a\n\u001b[2J`),
-      ("a{Char(u8(0x7f))}b", `a\x7fb`),
-    ] {
-      expect run_command("", input: example().replace(`"rent": 800`, "\"{written}\": true"))
-        == refusal("\"facts.{shown}\": must be a number")
+    for name in ["loyer payé", `pay\u00e9`, `a\n\u001b[2J`, `a \"b\": c\\`] {
+      expect run_command("", input: example().replace(`"rent": 800`, "\"{name}\" : true"))
+        == refusal("\"facts.{name}\": must be a number")
+    }
+
+    (long, delete) = ("rent_".repeat(50), "a{Char(u8(0x7f))}b")
+    for (name, shown) in [(long, long), (delete, `a\x7fb`)] {
+      expect_named(example().replace(`"rent": 800`, "\"{name}\": true"), [shown])
+      expect_named(example().replace(`"blame"`, "\"{name}\": 1, \"blame\""), [shown])
     }
 
     case = example().replace(`"fact": "earnings"`, `"fact": "a\n\u001b[2J"`).replace("1000", "true")
