@@ -368,8 +368,10 @@ pub fn review(case: Case) -> Review fails Problem {
     every installment in result.schedule { case.plan().allows(installment) }
   }
 
-  // No award is counted twice in the income that keeps that minimum.
-  claim if succeeds { case.recovery.counts_awards_once(case.programs) }
+  // The income that keeps that minimum is the awards and the other income, so none counts twice.
+  claim if succeeds {
+    programs.ignores_awards(case.recovery.other_income, case.programs)
+  }
 
   // Direct payments pass their cap only to clear the last of a debt, and that's done wherever the
   // minimum allows.

@@ -60,10 +60,13 @@ pub spec fn are_due(scope: Scope, programs: [Program]) -> Bool {
 
 // The formula comes to the same whatever the programs pay.
 pub spec fn ignores_awards(text: Text, programs: [Program]) -> Bool {
+  opaque
   every scope: Scope {
-    if every name, _ in scope.awards { is_program(programs, name) } {
-      formula.cents(text, scope, :floor)
-        == formula.cents(text, Scope { facts: scope.facts, awards: Map() }, :floor)
+    every rounding: Rounding {
+      if every name, _ in scope.awards { is_program(programs, name) } {
+        formula.cents(text, scope, rounding)
+          == formula.cents(text, Scope { facts: scope.facts, awards: Map() }, rounding)
+      }
     }
   }
 }

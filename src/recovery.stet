@@ -8,7 +8,7 @@ import ./household { History }
 import ./ledger { AssessmentDay }
 import ./money { Amount, Money, excess }
 import ./problem { Problem }
-import ./programs { Assessment, Program, Rule, Rulebook, is_program }
+import ./programs { Assessment, Rule, Rulebook, ignores_awards }
 import ./transfers {
   Debts, Funds, Remainders, Route, Source, Transfer, are_payable_directly, balance,
   clear_remainders, collect, has_no_remainder, lower_of, repaid_to, taken_from,
@@ -47,16 +47,6 @@ spec fn Terms.cap_in(self, scope: Scope, source: Source) -> Int {
 
 // The parts of a case that a schedule is worked out from.
 pub spec data Plan { terms: Terms, forecast: Forecast }
-
-// The other income is the same whatever the programs pay, so `spare_in` counts each award once.
-pub spec fn Terms.counts_awards_once(self, programs: [Program]) -> Bool {
-  opaque
-  every scope: Scope {
-    if every name, _ in scope.awards { is_program(programs, name) } {
-      @other_income_in(scope) == @other_income_in(Scope { facts: scope.facts, awards: Map() })
-    }
-  }
-}
 
 // In every reading of its month, the installment keeps the minimum, and no award gives more than
 // its cap.
@@ -211,7 +201,7 @@ type Limits {
 
 fn Limits.new(terms: Terms, rulebook: Rulebook) -> Limits {
   claim if succeeds { identical(result.terms, terms) }
-  claim if succeeds { terms.counts_awards_once(rulebook.programs) }
+  claim if succeeds { ignores_awards(terms.other_income, rulebook.programs) }
 
   var max_deductions = Map<Text, Rule>()
   for program, text in terms.max_deductions {
@@ -421,7 +411,7 @@ pub fn schedule(
   proved require are_payable_directly(routes)
 
   claim if succeeds { is_on_time(result, terms) }
-  claim if succeeds { terms.counts_awards_once(rulebook.programs) }
+  claim if succeeds { ignores_awards(terms.other_income, rulebook.programs) }
   claim if succeeds { plan.clears_all(result, old debts) }
   claim if succeeds {
     every installment in result { plan.allows(installment) }
