@@ -20,8 +20,7 @@ with any control characters escaped:
     overpayments: "payments.2026-03.food": must be at least 0
     overpayments: "changes[0].value": must be a number (fact: "earnings")
 
-A file that isn't JSON is refused with the byte where it goes wrong. Totals that are too large to count
-are refused without a name.
+There's no name for a file that isn't JSON, or for totals that are too large to count.
 
 In the example, a job that began in January is reported in March and processed in May. Cash was
 overpaid by 1,600, which also made food 320 too low. The agency's 800 is waived, the food arrears
@@ -93,7 +92,7 @@ Start from [examples/new-job.json](examples/new-job.json). Money has at most two
 | `blame.agency_grace_days` | How long the agency has to act on a late report. 0 if left out. |
 | `sharing` | Optional pairs: the arrears and awards of `from` may repay an overpayment of `to`. |
 | `waive_up_to` | Optional, by program: a debt this small after offsets is waived. What was repaid or written off still counts toward its size. |
-| `recovery.first_month`, `last_month` | When deductions may be made. They start after the last payment, and after the last repayment in `settled`, and not before a late report (see below). |
+| `recovery.first_month`, `last_month` | When deductions may be made. They start after the last payment and the last repayment in `settled`, and not before the month in which a blamed change was reported (see "How a review works"). |
 | `recovery.protected_minimum` | A formula for the monthly income that the household must keep. |
 | `recovery.other_income` | A formula for its income besides the awards, which are added for you. It's refused if it names a program anywhere. |
 | `recovery.max_deductions` | By program, a formula for the largest sum to deduct in a month, such as `25% * cash`. One that's left out gives nothing. |
