@@ -128,18 +128,20 @@ arguments.
 ## How a review works
 
 1. **Recalculate.** Each month's awards are worked out in dependency order from the true facts. An
-   award is rounded to the nearest cent, with halves up, and is never negative.
+   award is rounded to the nearest cent, with halves up, and is never negative or prorated.
 2. **Assign.** A change that was reported late is the household's fault from the day it happened
    until it was reported and the grace ran out, or until it was processed if that's sooner. The
    awards are worked out again without those changes, to get what the agency was *expected* to pay.
    The part of a difference that lies between the due and expected awards is late reporting. The
-   rest is agency delay, and if it's an overpayment it's waived.
+   rest is agency delay, and if it's an overpayment it's waived. That includes a wrong payment, and
+   the wait after a report that was made in time.
 3. **Credit.** A program's repayments, less its refunds, come off the overpayment that's blamed on
    late reporting. Any beyond that is to be refunded in full, and is never withheld for another debt.
    Its write-offs come off what's left, and any beyond that lapses. Its arrears payments come off its
    arrears. Any beyond that is the agency's error, which isn't recovered and never lessens a refund.
 4. **Offset.** The arrears that are left repay the debts that are left: a program's own debt first, and
-   then others in the order of `sharing`. The remaining arrears are payable, whoever caused them.
+   then others in the order of `sharing`, even if another order would recover more. The
+   remaining arrears are payable, whoever caused them.
 5. **Schedule.** A balance is waived as small if it's within `waive_up_to` together with what has been
    repaid and written off. The rest is deducted as early as it can be from the income above the
    protected minimum, by the same routes, and last by direct payment. A month with no room is left
@@ -172,6 +174,8 @@ example ends in October, and not with 5.00 in November:
   that is cleared in that month. So with the example's own minimum of 2,080, `clear_up_to` changes nothing.
 - It's an ordinary direct payment, after the month's others, and counts as `scheduled`. If the month
   already has a direct payment to that program, the two become one.
+- An offset or a listed repayment isn't a payment in a month of the schedule, so neither gets a debt
+  cleared.
 - Only what's left counts, so a write-off during recovery may clear a debt sooner.
 
 ### What a month has room for
