@@ -788,3 +788,122 @@ test "the largest limit takes only what's owed" {
   expect transfers_of(clearing(Money.units(Int.max_value())))
     == ["2026-07: {at_caps}, direct>cash 361.25"]
 }
+
+test "a change of rate reaches the awards in payment only once it's processed" {
+  var case = with_minimum("2175")
+  case.programs[0].award = case.programs[0].award.replace("450", "base")
+  case.facts["base"] = 450
+  july = day("07-01")
+  case.changes.push(Change {
+    fact: "base",
+    value: 550,
+    happened: july,
+    reported: july,
+    processed: none,
+  })
+
+  expect review(case).schedule.is_empty() and review(case).accounts[0].waived.unrecoverable == 480
+
+  case.changes[1].processed = july
+  expect transfers_of(case)
+    == months_of("cash>cash 50", [7, 8, 9, 10, 11, 12]) + [
+      "2027-01: cash>cash 50",
+      "2027-02: cash>cash 50",
+      "2027-03: cash>cash 50",
+      "2027-04: cash>cash 30",
+    ]
+}
+
+fn paid(cash: Amount, food: Amount, housing: Amount) -> Map<Text, Amount> {
+  Map.of_pairs([("cash", cash), ("food", food), ("housing", housing)])
+}
+
+test "a small balance that was waived takes later arrears, unless it's written off" {
+  var case = second_review()
+  case.payments[month(6)] = paid(cash: 250, food: 375, housing: 450)
+  housing = review(case).accounts[2]
+  expect housing.arrears_withheld == 100 and housing.waived.small_balance == 60
+  expect review(case).schedule == review(second_review()).schedule
+
+  case.settled.push(entry(:write_off, "housing", 160))
+  forgiven = review(case).accounts[2]
+  expect forgiven.arrears_payable == 100
+  expect forgiven.waived.written_off == 160 and forgiven.waived.small_balance == 0
+  expect review(case).schedule == review(second_review()).schedule
+}
+
+test "a later debt can take the arrears that had repaid another" {
+  var case = example()
+  case.waive_up_to["food"] = 200
+  case.recovery.first_month = YearMonth { year: 2027, month: 3 }
+  case.recovery.last_month = YearMonth { year: 2028, month: 2 }
+  case.settled.push(entry(:repayment, "cash", 480, in_month: 12))
+  expect review(case).schedule.is_empty()
+  expect review(case).accounts.all(account => account.waived.unrecoverable == 0)
+
+  case.programs[1].award += " - lodger"
+  case.facts["lodger"] = 0
+  case.changes.push(Change {
+    fact: "lodger",
+    value: 150,
+    happened: day("12-20"),
+    reported: Date { year: 2027, month: 1, day: 20 },
+    processed: Date { year: 2027, month: 1, day: 25 },
+  })
+
+  case.payments[YearMonth { year: 2027, month: 1 }] = paid(cash: 250, food: 375, housing: 550)
+  result = review(case)
+  expect result.offsets == [
+    Transfer { from: :program("food"), to: "food", amount: 150 },
+    Transfer { from: :program("food"), to: "cash", amount: 170 },
+  ]
+  expect result.schedule.is_empty() and result.accounts[0].waived.unrecoverable == 150
+}
+
+test "a division by zero is refused even if it's only in an expected award" {
+  var case = example()
+  case.facts["earnings"] = 0
+  case.programs[2].award += " + 0 / earnings"
+  expect complaint(case) == "the award of housing divides by zero in 2026-02"
+  case.changes[0].reported = day("01-25")
+  expect review(case).accounts[1].arrears_payable == 320
+}
+
+test "a half is rounded away from zero" {
+  expect review(with_minimum("2083 + round(-2.5)")) == review(example())
+}
+
+test "the first percentage of nothing is refused, but only if nothing else is wrong" {
+  for (minimum, start) in [
+    ("5% + 2 * 1040", "column 1: this percentage"),
+    ("2 * 1040 + 5%", "column 12: this percentage"),
+    ("2 * 5% + 6% + 7%", "column 10: this percentage"),
+    ("5% + max(1,2)", "column 11: this comma"),
+    ("5% + (", "column 7: expected a number or a name"),
+  ] {
+    expect complaint(with_minimum(minimum)).starts_with("the protected minimum, {start}")
+  }
+}
+
+test "several mistakes are refused one at a time, in a fixed order" {
+  var case = job_reported_in_december(first_month: 7)
+  case.waive_up_to["fuel"] = 1
+  case.payments[month(4)].retain((program, _) => program != "food")
+  case.recovery.last_month = month(6)
+  case.recovery.other_income = "earnings + cash"
+
+  expect complaint(case) == `there is no program named "fuel"`
+  case.waive_up_to = example().waive_up_to
+  expect complaint(case) == too_soon("earnings", "12-16")
+  case.changes = example().changes
+  expect complaint(case) == "2026-04 has no payment for food: write 0 for none"
+  case.payments = example().payments
+  expect complaint(case) == "recovery's last month is before its first"
+  case.recovery.last_month = example().recovery.last_month
+  expect review(case) fails :award_in_other_income("cash")
+}
+
+test "of two programs that refunded too much, the refusal names the first to list a refund" {
+  case = second_review([entry(:refund, "food", 1), entry(:refund, "cash", 300)])
+  expect complaint(case) == "food's refunds total more than its repayments"
+}

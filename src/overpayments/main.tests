@@ -297,3 +297,39 @@ test "a reader that goes away ends the tool with 141" with scenarios {
     expect process.wait_for_exit(1m) == 141
   })
 }
+
+test "a program that's named direct is told from a direct payment" with scenarios {
+  with_tool(() => {
+    case = example()
+      .replace("food", "direct")
+      .replace(`"1500 + 290 * children"`, `"1500", "max_direct_payment": "20"`)
+    expect run_command("", input: case).stdout.contains("""
+      2026-07  cash      cash     62.50     2,112.50           1,500.00
+      2026-07  direct    cash     56.25     2,056.25           1,500.00
+      2026-07  (direct)  cash     20.00     2,036.25           1,500.00
+      """)
+
+    printed = json.parse(run_command("--json", input: case).stdout)
+    july = printed.at("schedule").item(0).at("deductions")
+    expect july.item(1).at("from").json() == `{"program":"direct"}`
+    expect july.item(2).at("from").json() == `"direct"`
+  })
+}
+
+test "a sharing pair is named by its other half, and a month of recovery is quoted" with scenarios {
+  with_tool(() => {
+    expect run_command("", input: example().replace(`"from": "food"`, `"from": 5`))
+      == refusal(`"sharing[0].from": must be a string (to: "cash")`)
+    expect run_command("", input: example().replace(`"2026-07"`, `"2026-7"`)) == refusal(
+      `"recovery.first_month": must be a year and month, such as 2026-01 (first_month: "2026-7")`
+    )
+  })
+}
+
+test "an entry is named even if its wrong value is nested very deeply" with scenarios {
+  with_tool(() => {
+    nested = "[".repeat(150) + "]".repeat(150)
+    expect run_command("", input: example().replace("1000", nested))
+      == refusal(`"changes[0].value": must be a number (fact: "earnings")`)
+  })
+}
