@@ -3,15 +3,16 @@ pub module
 
 import json { Json }
 import time { YearMonth, days_between }
+import ./src/balances { balance, less }
 import ./src/forecast { Forecast }
 import ./src/household { History, Record }
-import ./src/ledger { assessed_on }
+import ./src/ledger { assessed_on, sum_for }
 import ./src/money
 import ./src/problem
 import ./src/programs { Rulebook }
 import ./src/recovery { Plan, scheduled_for }
 import ./src/settlements { listed, net_repaid }
-import ./src/transfers { Debts, Funds, balance, is_permitted, less, repaid_to, taken_from }
+import ./src/transfers { Debts, Funds, is_permitted, repaid_to, taken_from }
 
 // The parts of a Case.
 pub type Program = programs.Program
@@ -84,11 +85,6 @@ pub data Waived {
 
 pub Case is Json
 pub Review is Json
-
-// Adds up `amount_of` over one program's lines, in cents.
-spec fn sum_for(lines: [Line], program: Text, amount_of: fn(Line) -> Money) -> Int {
-  lines.sum(line => if line.program == program { amount_of(line).units } else { 0 })
-}
 
 // All that this review takes back for one program, in cents.
 spec fn recovered(outcome: Review, program: Text) -> Int {
@@ -402,34 +398,8 @@ pub fn review(case: Case) -> Review fails Problem {
   settlements.check(case.settled, rulebook, case.recovery.first_month)
 
   lines = ledger.recalculate(rulebook, history, case.payments, case.blame, case.assessment_day)
-  overpaid = total_by_program(lines, line => line.overpaid())
-  blamed_on_agency = total_by_program(lines, line => line.overpaid_by_agency())
-  recoverable = total_by_program(lines, line => line.recoverable())
-  arrears = total_by_program(lines, line => line.underpaid())
-
-  // These steps restate the four totals in the terms that the claims use.
-  prove every program: Text {
-    balance(overpaid, program) == balance(blamed_on_agency, program) + balance(recoverable, program)
-  }
-
-  prove every program: Text {
-    balance(overpaid, program).units
-      == sum_for(lines, program, line => max(line.paid - line.due, 0))
-  }
-
-  prove every program: Text {
-    balance(blamed_on_agency, program).units
-      == sum_for(lines, program, line => max(line.agency_delay, 0))
-  }
-
-  prove every program: Text {
-    balance(recoverable, program).units
-      == sum_for(lines, program, line => max(line.late_reporting, 0))
-  }
-
-  prove every program: Text {
-    balance(arrears, program).units == sum_for(lines, program, line => max(line.due - line.paid, 0))
-  }
+  totals = ledger.totals(lines)
+  (recoverable, arrears) = (totals.blamed_on_household, totals.underpaid)
 
   // A household that reported in time is blamed in no line, and so has no debt to credit.
   prove if case.was_reported_in_time() {
@@ -485,12 +455,12 @@ pub fn review(case: Case) -> Review fails Problem {
 
   accounts = names.map(program => Account {
     program,
-    overpaid: balance(overpaid, program),
+    overpaid: balance(totals.overpaid, program),
     repaid: balance(recoverable, program) - balance(after_repayments, program),
     offset: balance(outstanding, program) - balance(after_offsets, program),
     scheduled: balance(to_schedule, program) - balance(unrecovered, program),
     waived: Waived {
-      agency_delay: balance(blamed_on_agency, program),
+      agency_delay: balance(totals.blamed_on_agency, program),
       small_balance: balance(after_offsets, program) - balance(to_schedule, program),
       unrecoverable: balance(unrecovered, program),
       written_off: balance(after_repayments, program) - balance(outstanding, program),
@@ -550,22 +520,6 @@ fn check_reports(case: Case) {
   if unreported.max_by(change => change.reported) is some(latest) {
     fail Problem.recovery_before_report(latest.fact, latest.reported)
   }
-}
-
-fn total_by_program(lines: [Line], amount_of: pure fn(Line) -> Amount) -> Map<Text, Amount> {
-  claim if succeeds {
-    every program: Text {
-      balance(result, program).units == sum_for(lines, program, line => amount_of(line))
-    }
-  }
-
-  var totals = Map<Text, Amount>()
-  for line in lines {
-    totals[line.program] =
-      balance(totals, line.program).checked_add(amount_of(line)) else fail Problem.totals_too_large
-  }
-
-  totals
 }
 
 fn as_funds(arrears: Map<Text, Amount>) -> Funds {

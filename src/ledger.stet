@@ -1,6 +1,7 @@
 // Compares each payment with its corrected award, and says who caused the difference.
 import json { Json }
 import time { Date, YearMonth, days_between }
+import ./balances { Balances, balance, total_by_program }
 import ./formula { Scope }
 import ./household { BlameRules, Change, History, Record }
 import ./money { Amount, Money, excess }
@@ -226,4 +227,44 @@ fn compare_month(
 
   due.keys()
     .map(program => attribute(month, program, paid[program], due[program], expected[program]))
+}
+
+// Adds up `amount_of` over one program's lines, in cents.
+pub spec fn sum_for(lines: [Line], program: Text, amount_of: fn(Line) -> Money) -> Int {
+  lines.sum(line => if line.program == program { amount_of(line).units } else { 0 })
+}
+
+// What each program's lines add up to.
+pub data Totals {
+  overpaid: Balances,
+  blamed_on_household: Balances,  // this and the next are the two parts of `overpaid`
+  blamed_on_agency: Balances,
+  underpaid: Balances,
+}
+
+pub fn totals(lines: [Line]) -> Totals {
+  claim if succeeds {
+    every program: Text {
+      overpaid = balance(result.overpaid, program).units
+      household = balance(result.blamed_on_household, program).units
+      agency = balance(result.blamed_on_agency, program).units
+      underpaid = balance(result.underpaid, program).units
+      overpaid == household + agency
+        and overpaid == sum_for(lines, program, line => max(line.paid - line.due, 0))
+        and household == sum_for(lines, program, line => max(line.late_reporting, 0))
+        and agency == sum_for(lines, program, line => max(line.agency_delay, 0))
+        and underpaid == sum_for(lines, program, line => max(line.due - line.paid, 0))
+    }
+  }
+
+  Totals {
+    overpaid: total_by_program(lines, line => line.program, line => line.overpaid()),
+    blamed_on_household: total_by_program(lines, line => line.program, line => line.recoverable()),
+    blamed_on_agency: total_by_program(
+      lines,
+      line => line.program,
+      line => line.overpaid_by_agency(),
+    ),
+    underpaid: total_by_program(lines, line => line.program, line => line.underpaid()),
+  }
 }

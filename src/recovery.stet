@@ -2,6 +2,7 @@
 // month's deductions have to keep to the limits of all of its readings (see forecast.stet).
 import json { Json }
 import time { YearMonth }
+import ./balances { balance }
 import ./forecast { Forecast, readings_of }
 import ./formula { Scope, cents }
 import ./household { History }
@@ -10,8 +11,8 @@ import ./money { Amount, Money, excess }
 import ./problem { Problem }
 import ./programs { Assessment, Rule, Rulebook, ignores_awards }
 import ./transfers {
-  Debts, Funds, Remainders, Route, Source, Transfer, are_payable_directly, balance,
-  clear_remainders, collect, has_no_remainder, lower_of, repaid_to, taken_from,
+  Debts, Funds, Remainders, Route, Source, Transfer, are_payable_directly, clear_remainders,
+  collect, has_no_remainder, lower_of, repaid_to, taken_from,
 }
 
 // Each Text is a formula for a monthly sum, which may use any fact. All but `other_income` may use

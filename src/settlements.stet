@@ -1,10 +1,10 @@
 // What has been settled since an earlier review. Sums count by program, whatever their months.
 import json { Json }
 import time { YearMonth }
+import ./balances { Balances, balance, less, total_by_program }
 import ./money { Amount }
 import ./problem { Problem }
 import ./programs { Rulebook, is_program }
-import ./transfers { balance }
 
 // Offsets move no money, so they aren't among these. Each review works them out afresh.
 pub type Kind =
@@ -49,25 +49,22 @@ pub fn check(settled: [Settlement], rulebook: Rulebook, first_month: YearMonth) 
   }
 }
 
-pub fn totals(settled: [Settlement], kind: Kind) -> Map<Text, Amount> {
+pub fn totals(settled: [Settlement], kind: Kind) -> Balances {
   claim if succeeds {
     every program: Text {
       balance(result, program).units == listed(settled, kind, program)
     }
   }
 
-  var sums = Map<Text, Amount>()
-  for entry in settled {
-    if entry.kind != kind { continue }
-    sums[entry.program] =
-      balance(sums, entry.program).checked_add(entry.amount) else fail Problem.totals_too_large
-  }
-
-  sums
+  total_by_program(
+    settled,
+    entry => entry.program,
+    entry => if entry.kind == kind { entry.amount } else { none },
+  )
 }
 
 // Returns each program's repayments less its refunds.
-pub fn net_repayments(settled: [Settlement]) -> Map<Text, Amount> {
+pub fn net_repayments(settled: [Settlement]) -> Balances {
   claim if succeeds {
     every program: Text {
       balance(result, program).units == net_repaid(settled, program)
@@ -79,5 +76,5 @@ pub fn net_repayments(settled: [Settlement]) -> Map<Text, Amount> {
     if refunded > balance(repayments, program) { fail Problem.refunds_exceed_repayments(program) }
   }
 
-  transfers.less(repayments, refunds)
+  less(repayments, refunds)
 }

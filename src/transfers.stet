@@ -1,7 +1,8 @@
 // Moves money to debts along the routes that the rules permit. Offsets and monthly deductions both
 // go through here.
 import json { Json }
-import ./money { Amount, excess }
+import ./balances { Balances, balance }
+import ./money { Amount }
 import ./problem { Problem }
 
 // Permission for the arrears and awards of `from` to repay an overpayment of `to`. It's one way.
@@ -17,7 +18,7 @@ pub Sharing is Json
 pub Transfer is Json
 
 // What the household still owes each program, and how much each source can still give.
-pub type Debts = Map<Text, Amount>
+pub type Debts = Balances
 pub type Funds = Map<Source, Amount>
 
 pub spec fn is_permitted(sharing: [Sharing], from: Source, to: Text) -> Bool {
@@ -44,9 +45,6 @@ pub spec fn paid_directly(transfers: [Transfer], program: Text) -> Int {
   })
 }
 
-// Something that isn't listed has nothing.
-pub fn balance<K: Key>(balances: Map<K, Amount>, key: K) -> Amount { balances.get(key) else 0 }
-
 // Gives each source the lower of its two balances.
 pub fn lower_of(funds: Funds, others: Funds) -> Funds {
   claim every source: Source {
@@ -56,17 +54,6 @@ pub fn lower_of(funds: Funds, others: Funds) -> Funds {
   var lower = Funds()
   for source, amount in funds { lower[source] = min(amount, balance(others, source)) }
   lower
-}
-
-// Takes each program's credit off its balance, as far as the balance goes.
-pub fn less(balances: Map<Text, Amount>, credits: Map<Text, Amount>) -> Map<Text, Amount> {
-  claim every program: Text {
-    balance(result, program) == max(balance(balances, program) - balance(credits, program), 0)
-  }
-
-  var left = Map<Text, Amount>()
-  for program, amount in balances { left[program] = excess(amount, balance(credits, program)) }
-  left
 }
 
 // Each debt that has a route has one from the household's pocket.
