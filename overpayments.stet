@@ -3,16 +3,17 @@ pub module
 
 import json { Json }
 import time { YearMonth, days_between }
-import ./src/balances { balance, less }
+import ./src/balances { Balances, balance, less }
 import ./src/forecast { Forecast }
 import ./src/household { History, Record }
 import ./src/ledger { assessed_on, sum_for }
 import ./src/money
+import ./src/offsets { withhold }
 import ./src/problem
 import ./src/programs { Rulebook }
 import ./src/recovery { Plan, scheduled_for }
-import ./src/settlements { listed, net_repaid }
-import ./src/transfers { Debts, Funds, is_permitted, repaid_to, taken_from }
+import ./src/settlements { Credits, listed, net_repaid }
+import ./src/transfers { Debts, is_permitted, repaid_to, taken_from }
 
 // The parts of a Case.
 pub type Program = programs.Program
@@ -393,13 +394,14 @@ pub fn review(case: Case) -> Review fails Problem {
   history = History.new(case.facts, case.changes)
   names = case.programs.map(program => program.name)
   routes = transfers.permitted_routes(names, case.sharing)
-  check_terms(case, rulebook)
-  check_reports(case)
+  check_waiver_limits(case.waive_up_to, rulebook)
+  check_recovery_follows_payments(case)
+  check_recovery_follows_reports(case)
   settlements.check(case.settled, rulebook, case.recovery.first_month)
 
+  // 1 and 2. Recalculate each award, and assign its difference from the payment.
   lines = ledger.recalculate(rulebook, history, case.payments, case.blame, case.assessment_day)
   totals = ledger.totals(lines)
-  (recoverable, arrears) = (totals.blamed_on_household, totals.underpaid)
 
   // A household that reported in time is blamed in no line, and so has no debt to credit.
   prove if case.was_reported_in_time() {
@@ -407,93 +409,65 @@ pub fn review(case: Case) -> Review fails Problem {
   }
 
   prove if case.was_reported_in_time() {
-    every program: Text { balance(recoverable, program) == 0 }
+    every program: Text { balance(totals.blamed_on_household, program) == 0 }
   }
 
-  repayments = settlements.net_repayments(case.settled)
-  after_repayments = less(recoverable, repayments)
-  refunds_due = less(repayments, recoverable)
-  outstanding = less(after_repayments, settlements.totals(case.settled, :write_off))
+  // Each step from here on takes its part out of these two, and leaves the rest for the next.
+  var debts = copy totals.blamed_on_household, arrears = copy totals.underpaid
 
-  arrears_payments = settlements.totals(case.settled, :arrears_payment)
-  unpaid = less(arrears, arrears_payments)
-  paid_in_excess = less(arrears_payments, arrears)
+  // 3. Credit what has been settled.
+  credits = settlements.credit(case.settled, edit debts, edit arrears)
 
-  var payable = as_funds(unpaid), after_offsets = outstanding
-  all_arrears = money.total(unpaid.values()) else fail Problem.totals_too_large
-  offsets = transfers.collect(routes, edit payable, edit after_offsets, limit: all_arrears)
+  // 4. Offset the arrears against the debts.
+  offsets = withhold(routes, edit debts, edit arrears)
 
-  // The limit never cuts the offsets short, since it's only reached when no arrears are left.
-  prove every route in routes {
-    balance(payable, route.from) == 0 or balance(after_offsets, route.to) == 0
-  }
-
-  prove every from: Source {
-    every to in names {
-      if is_permitted(case.sharing, from, to) {
-        balance(payable, from) == 0 or balance(after_offsets, to) == 0
-      }
-    }
-  }
-
-  // What has been settled counts toward the limit, so paying a debt down doesn't make it small.
-  credited = less(recoverable, outstanding)
-  to_schedule = without_small_balances(after_offsets, less(case.waive_up_to, credited))
-  var unrecovered = copy to_schedule
-  schedule = recovery.schedule(
-    case.recovery,
-    rulebook,
-    history,
-    case.assessment_day,
-    routes,
-    edit unrecovered,
-  )
+  // 5. Schedule the debts that aren't small.
+  small_balances = waive_small_balances(edit debts, case.waive_up_to, credits)
+  to_schedule = debts
+  schedule =
+    recovery.schedule(case.recovery, rulebook, history, case.assessment_day, routes, edit debts)
 
   prove every program in names {
-    if balance(unrecovered, program) > 0 { is_unrecoverable(program, schedule, case) }
+    if balance(debts, program) > 0 { is_unrecoverable(program, schedule, case) }
   }
 
   accounts = names.map(program => Account {
     program,
     overpaid: balance(totals.overpaid, program),
-    repaid: balance(recoverable, program) - balance(after_repayments, program),
-    offset: balance(outstanding, program) - balance(after_offsets, program),
-    scheduled: balance(to_schedule, program) - balance(unrecovered, program),
+    repaid: balance(credits.repaid, program),
+    offset: balance(offsets.repaid, program),
+    scheduled: balance(to_schedule, program) - balance(debts, program),
     waived: Waived {
       agency_delay: balance(totals.blamed_on_agency, program),
-      small_balance: balance(after_offsets, program) - balance(to_schedule, program),
-      unrecoverable: balance(unrecovered, program),
-      written_off: balance(after_repayments, program) - balance(outstanding, program),
+      small_balance: balance(small_balances, program),
+      unrecoverable: balance(debts, program),
+      written_off: balance(credits.written_off, program),
     },
-    refund_due: balance(refunds_due, program),
-    arrears: balance(arrears, program),
-    arrears_paid: balance(arrears, program) - balance(unpaid, program),
-    arrears_withheld: balance(unpaid, program) - balance(payable, :program(program)),
-    arrears_payable: balance(payable, :program(program)),
-    arrears_excess: balance(paid_in_excess, program),
+    refund_due: balance(credits.refund_due, program),
+    arrears: balance(totals.underpaid, program),
+    arrears_paid: balance(credits.arrears_paid, program),
+    arrears_withheld: balance(offsets.withheld, program),
+    arrears_payable: balance(arrears, program),
+    arrears_excess: balance(credits.arrears_excess, program),
   })
-
-  prove every account in accounts {
-    names.has(account.program)
-      and account.arrears_payable == balance(payable, :program(account.program))
-      and owed_after_offsets(account) == balance(after_offsets, account.program).units
-  }
 
   prove are_to_recover(to_schedule, accounts)
 
-  Review { lines, accounts, offsets, schedule }
+  Review { lines, accounts, offsets: offsets.transfers, schedule }
 }
 
-fn check_terms(case: Case, rulebook: Rulebook) {
+fn check_waiver_limits(waive_up_to: Balances, rulebook: Rulebook) {
+  for program, _ in waive_up_to {
+    if not rulebook.has_program(program) { fail Problem.unknown_program(program) }
+  }
+}
+
+// A payment that has been made can't have anything deducted from it.
+fn check_recovery_follows_payments(case: Case) {
   claim if succeeds {
     every month, _ in case.payments { month < case.recovery.first_month }
   }
 
-  for program, _ in case.waive_up_to {
-    if not rulebook.has_program(program) { fail Problem.unknown_program(program) }
-  }
-
-  // A payment that has been made can't have anything deducted from it.
   for month, _ in case.payments {
     if month >= case.recovery.first_month { fail Problem.recovery_in_paid_month(month) }
   }
@@ -501,7 +475,7 @@ fn check_terms(case: Case, rulebook: Rulebook) {
 
 // Until a late change was reported, the agency knew of no debt to recover. The refusal names the
 // latest report, so that `first_month` has to be moved only once.
-fn check_reports(case: Case) {
+fn check_recovery_follows_reports(case: Case) {
   proved require every month, _ in case.payments { month < case.recovery.first_month }
   proved require case.changes.all(change => change.is_in_order())
 
@@ -522,25 +496,19 @@ fn check_reports(case: Case) {
   }
 }
 
-fn as_funds(arrears: Map<Text, Amount>) -> Funds {
-  claim every program: Text {
-    balance(result, :program(program)) == balance(arrears, program)
-  }
-
-  claim balance(result, :direct) == 0
-  claim result.values().sum() == arrears.values().sum()
-
-  var funds = Funds()
-  for program, amount in arrears { funds[:program(program)] = amount }
-  funds
-}
-
-fn without_small_balances(take debts: Debts, waive_up_to: Map<Text, Amount>) -> Debts {
+// Takes each small debt out of `debts`, and returns those.
+fn waive_small_balances(edit debts: Debts, waive_up_to: Balances, credits: Credits) -> Balances {
   claim every program: Text {
     owed = balance(old debts, program)
-    balance(result, program) == if owed <= balance(waive_up_to, program) { 0 } else { owed }
+    credited = balance(credits.repaid, program) + balance(credits.written_off, program)
+    is_small = owed + credited <= balance(waive_up_to, program)
+    balance(result, program) == (if is_small { owed } else { 0 })
+      and balance(debts, program) == (if is_small { 0 } else { owed })
   }
 
-  debts.retain((program, owed) => owed > balance(waive_up_to, program))
-  debts
+  // What has been settled counts toward the limit, so paying a debt down doesn't make it small.
+  limits = less(less(waive_up_to, credits.repaid), credits.written_off)
+  before = debts
+  debts.retain((program, owed) => owed > balance(limits, program))
+  less(before, debts)
 }

@@ -5,6 +5,7 @@ import ./balances { Balances, balance, less, total_by_program }
 import ./money { Amount }
 import ./problem { Problem }
 import ./programs { Rulebook, is_program }
+import ./transfers { Debts }
 
 // Offsets move no money, so they aren't among these. Each review works them out afresh.
 pub type Kind =
@@ -49,7 +50,61 @@ pub fn check(settled: [Settlement], rulebook: Rulebook, first_month: YearMonth) 
   }
 }
 
-pub fn totals(settled: [Settlement], kind: Kind) -> Balances {
+// What the settled entries count for, by program. A write-off beyond the debt counts for nothing.
+pub data Credits {
+  repaid: Balances,
+  refund_due: Balances,  // repayments beyond the debt
+  written_off: Balances,
+  arrears_paid: Balances,
+  arrears_excess: Balances,  // arrears payments beyond the arrears
+}
+
+// Takes the repayments and then the write-offs off `debts`, and the arrears payments off `arrears`.
+pub fn credit(settled: [Settlement], edit debts: Debts, edit arrears: Balances) -> Credits {
+  claim if succeeds {
+    every program: Text {
+      owed = balance(old debts, program).units
+      repaid = balance(result.repaid, program).units
+      written_off = balance(result.written_off, program).units
+      repaid == min(net_repaid(settled, program), owed)
+        and balance(result.refund_due, program).units == net_repaid(settled, program) - repaid
+        and written_off == min(listed(settled, :write_off, program), owed - repaid)
+        and balance(debts, program).units == owed - repaid - written_off
+    }
+  }
+
+  claim if succeeds {
+    every program: Text {
+      unpaid = balance(old arrears, program).units
+      paid_out = listed(settled, :arrears_payment, program)
+      paid = balance(result.arrears_paid, program).units
+      paid == min(paid_out, unpaid)
+        and balance(result.arrears_excess, program).units == paid_out - paid
+        and balance(arrears, program).units == unpaid - paid
+    }
+  }
+
+  (repaid, refund_due) = take_off(edit debts, net_repayments(settled))
+  (written_off, _) = take_off(edit debts, totals(settled, :write_off))
+  (arrears_paid, arrears_excess) = take_off(edit arrears, totals(settled, :arrears_payment))
+  Credits { repaid, refund_due, written_off, arrears_paid, arrears_excess }
+}
+
+// Takes each sum off its balance. Returns the parts that fitted, and the parts beyond that.
+fn take_off(edit balances: Balances, sums: Balances) -> (Balances, Balances) {
+  claim every program: Text {
+    fitted = min(balance(old balances, program), balance(sums, program))
+    balance(result.0, program) == fitted
+      and balance(result.1, program) == balance(sums, program) - fitted
+      and balance(balances, program) == balance(old balances, program) - fitted
+  }
+
+  beyond = less(sums, balances)
+  balances = less(balances, sums)
+  (less(sums, beyond), beyond)
+}
+
+fn totals(settled: [Settlement], kind: Kind) -> Balances {
   claim if succeeds {
     every program: Text {
       balance(result, program).units == listed(settled, kind, program)
@@ -64,7 +119,7 @@ pub fn totals(settled: [Settlement], kind: Kind) -> Balances {
 }
 
 // Returns each program's repayments less its refunds.
-pub fn net_repayments(settled: [Settlement]) -> Balances {
+fn net_repayments(settled: [Settlement]) -> Balances {
   claim if succeeds {
     every program: Text {
       balance(result, program).units == net_repaid(settled, program)

@@ -1,0 +1,67 @@
+// Withholds arrears to repay debts.
+import ./balances { Balances, balance, less }
+import ./money
+import ./problem { Problem }
+import ./transfers { Debts, Funds, Route, Transfer, collect, repaid_to, taken_from }
+
+pub data Offsets {
+  transfers: List<Transfer>,
+  repaid: Balances,    // by the program whose debt it was
+  withheld: Balances,  // by the program whose arrears they were
+}
+
+// Repays what it can of `debts` out of `arrears`, and leaves the rest of each there.
+pub fn withhold(routes: [Route], edit debts: Debts, edit arrears: Balances) -> Offsets {
+  // No cent appears or disappears.
+  claim if succeeds {
+    every program: Text {
+      repaid = balance(result.repaid, program)
+      repaid.units == repaid_to(result.transfers, program)
+        and balance(debts, program) + repaid == balance(old debts, program)
+    }
+  }
+
+  claim if succeeds {
+    every program: Text {
+      withheld = balance(result.withheld, program)
+      withheld.units == taken_from(result.transfers, :program(program))
+        and balance(arrears, program) + withheld == balance(old arrears, program)
+    }
+  }
+
+  claim if succeeds {
+    every transfer in result.transfers {
+      transfer.from is :program(_) and routes.has(Route { from: transfer.from, to: transfer.to })
+    }
+  }
+
+  // It stops only when no route could carry more.
+  claim if succeeds {
+    every route in routes {
+      if route.from is :program(name) {
+        balance(arrears, name) == 0 or balance(debts, route.to) == 0
+      }
+    }
+  }
+
+  // This limit never cuts the offsets short, since it's only reached when no arrears are left.
+  limit = money.total(arrears.values()) else fail Problem.totals_too_large
+  (owed, unpaid) = (debts, arrears)
+  var funds = as_funds(arrears)
+  transfers = collect(routes, edit funds, edit debts, limit)
+  for program, _ in unpaid { arrears[program] = balance(funds, :program(program)) }
+  Offsets { transfers, repaid: less(owed, debts), withheld: less(unpaid, arrears) }
+}
+
+fn as_funds(arrears: Balances) -> Funds {
+  claim every program: Text {
+    balance(result, :program(program)) == balance(arrears, program)
+  }
+
+  claim balance(result, :direct) == 0
+  claim result.values().sum() == arrears.values().sum()
+
+  var funds = Funds()
+  for program, amount in arrears { funds[:program(program)] = amount }
+  funds
+}
