@@ -1,6 +1,8 @@
 // The library's entry point: `review` takes a Case and returns a Review.
 pub module
 
+part src/promises
+
 import json { Json }
 import time { YearMonth, days_between }
 import ./src/balances { Balances, balance, less }
@@ -87,308 +89,50 @@ pub data Waived {
 pub Case is Json
 pub Review is Json
 
-// All that this review takes back for one program, in cents.
-spec fn recovered(outcome: Review, program: Text) -> Int {
-  repaid_to(outcome.offsets, program) + scheduled_for(outcome.schedule, program)
-}
-
-// The overpayment of one program that's blamed on late reporting, in cents.
-spec fn blamed(outcome: Review, program: Text) -> Int {
-  sum_for(outcome.lines, program, line => max(line.late_reporting, 0))
-}
-
-// Every overpaid cent is repaid, offset, scheduled or waived, and all of the agency's part is
-// waived.
-spec fn settles_overpayments(outcome: Review, account: Account) -> Bool {
-  Account { program, overpaid, repaid, offset, scheduled, waived, .. } = account
-  overpaid.units == sum_for(outcome.lines, program, line => max(line.paid - line.due, 0))
-    and waived.agency_delay.units
-      == sum_for(outcome.lines, program, line => max(line.agency_delay, 0))
-    and offset.units == repaid_to(outcome.offsets, program)
-    and scheduled.units == scheduled_for(outcome.schedule, program)
-    and overpaid
-      == repaid
-        + offset
-        + scheduled
-        + waived.agency_delay
-        + waived.small_balance
-        + waived.unrecoverable
-        + waived.written_off
-}
-
-// Every underpaid cent has been paid, is payable, or is in one of the offsets.
-spec fn settles_arrears(outcome: Review, account: Account) -> Bool {
-  Account { program, arrears, arrears_paid, arrears_withheld, arrears_payable, .. } = account
-  arrears.units == sum_for(outcome.lines, program, line => max(line.due - line.paid, 0))
-    and arrears_withheld.units == taken_from(outcome.offsets, :program(program))
-    and arrears == arrears_paid + arrears_withheld + arrears_payable
-}
-
-// Repayments come off the household's debt first, and then write-offs, each as far as it goes.
-spec fn credits_debt(outcome: Review, account: Account, settled: [Settlement]) -> Bool {
-  Account { program, repaid, waived, .. } = account
-  debt = blamed(outcome, program)
-  repaid.units == min(net_repaid(settled, program), debt)
-    and waived.written_off.units == min(listed(settled, :write_off, program), debt - repaid.units)
-}
-
-// Arrears payments come off the arrears, and any beyond them are the excess.
-spec fn credits_arrears(account: Account, settled: [Settlement]) -> Bool {
-  paid_out = listed(settled, :arrears_payment, account.program)
-  account.arrears_paid.units == min(paid_out, account.arrears.units)
-    and account.arrears_excess.units == paid_out - account.arrears_paid.units
-}
-
-// The part of a debt that has been repaid or written off, in cents.
-spec fn cleared(account: Account) -> Int { account.repaid.units + account.waived.written_off.units }
-
-// What the household owes a program once the offsets have been made, in cents.
-spec fn owed_after_offsets(account: Account) -> Int {
-  account.overpaid.units
-    - account.waived.agency_delay.units
-    - cleared(account)
-    - account.offset.units
-}
-
-// A debt is waived as small if, and only if, all that's left of it is within the program's limit,
-// together with what has been cleared.
-spec fn waives_small_balance(account: Account, waive_up_to: Map<Text, Amount>) -> Bool {
-  owed = owed_after_offsets(account)
-  limit = waive_up_to.get(account.program) else 0
-  account.waived.small_balance.units
-    == if owed + cleared(account) <= limit.units { owed } else { 0 }
-}
-
-// No arrears are paid out while a debt that they may repay is still owed.
-spec fn offsets_all_it_may(accounts: [Account], sharing: [Sharing]) -> Bool {
-  every from in accounts {
-    every to in accounts {
-      if is_permitted(sharing, :program(from.program), to.program) {
-        from.arrears_payable == 0 or owed_after_offsets(to) == 0
-      }
-    }
-  }
-}
-
-// `debts` has what each account leaves for the months of recovery.
-spec fn are_to_recover(debts: Debts, accounts: [Account]) -> Bool {
-  every account in accounts {
-    balance(debts, account.program) == account.scheduled + account.waived.unrecoverable
-  }
-}
-
-spec fn Case.was_reported_in_time(self) -> Bool {
-  @changes.all(
-    change => days_between(change.happened, change.reported) <= @blame.report_within_days
-  )
-}
-
-// The household isn't in the clear over the change in some month that's reviewed.
-spec fn Case.blames(self, change: Change) -> Bool {
-  any month, _ in @payments {
-    not @blame.excuses(change, assessed_on(month, @assessment_day))
-  }
-}
-
-spec fn Case.record(self) -> Record { Record { starting_facts: @facts, changes: @changes } }
-
-spec fn Case.plan(self) -> Plan {
-  forecast = Forecast { programs: @programs, record: @record(), assessment_day: @assessment_day }
-  Plan { terms: @recovery, forecast }
-}
-
-// No month of recovery had room for another cent from any source that may repay `program`.
-spec fn is_unrecoverable(program: Text, schedule: [Installment], case: Case) -> Bool {
-  every source: Source {
-    every month: YearMonth {
-      if is_permitted(case.sharing, source, program)
-          and case.recovery.first_month <= month <= case.recovery.last_month {
-        case.plan().has_no_room(schedule, month, source)
-      }
-    }
-  }
-}
-
 pub fn review(case: Case) -> Review fails Problem {
-  // Each payment has exactly one line, and each program has exactly one account.
+  // These are in the order of README.md's "What's proved". src/promises.stet spells them out.
+
+  // Awards
   claim if succeeds { ledger.covers(result.lines, case.payments) }
   claim if succeeds { ledger.has_no_repeats(result.lines) }
-  claim if succeeds {
-    result.accounts.map(account => account.program) == case.programs.map(program => program.name)
-  }
+  claim if succeeds { has_one_account_per_program(result, case) }
+  claim if succeeds { recalculates_every_line(result, case) }
 
-  claim if succeeds {
-    programs.are_distinct(result.accounts.map(account => account.program))
-  }
+  // Blame
+  claim if succeeds { blames_every_line_fairly(result, case) }
+  claim if succeeds { recovers_only_what_is_blamed(result) }
+  claim if succeeds and case.was_reported_in_time() { recovers_nothing(result) }
+  claim if succeeds and case.was_reported_in_time() { refunds_everything(result, case.settled) }
 
-  claim if succeeds {
-    every account in result.accounts { settles_overpayments(result, account) }
-  }
+  // What has been settled
+  claim if succeeds { has_a_program_for_every_entry(case) }
+  claim if succeeds { credits_debts(result, case.settled) }
+  claim if succeeds { credits_arrears(result, case.settled) }
+  claim if succeeds { credits_or_refunds_every_cent(result, case.settled) }
+  claim if succeeds { keeps_only_what_is_blamed(result, case.settled) }
+  claim if succeeds { recovers_nothing_twice(result, case.settled) }
 
-  claim if succeeds {
-    every account in result.accounts { settles_arrears(result, account) }
-  }
-
-  // What has been settled is credited, and no entry is left without an account.
-  claim if succeeds {
-    every account in result.accounts { credits_debt(result, account, case.settled) }
-  }
-
-  claim if succeeds {
-    every account in result.accounts { credits_arrears(account, case.settled) }
-  }
-
-  claim if succeeds {
-    every entry in case.settled { programs.is_program(case.programs, entry.program) }
-  }
-
-  // Every cent that the household repaid is credited or refunded, exactly once.
-  claim if succeeds {
-    every account in result.accounts {
-      account.repaid.units + account.refund_due.units == net_repaid(case.settled, account.program)
-    }
-  }
-
-  // Once the refund is paid and the review is carried out, the household has lost no more to a
-  // program than it's blamed for.
-  claim if succeeds {
-    every account in result.accounts {
-      kept = net_repaid(case.settled, account.program) - account.refund_due.units
-      kept + recovered(result, account.program) <= blamed(result, account.program)
-    }
-  }
-
-  // Nothing is recovered that has been repaid or given up already.
-  claim if succeeds {
-    every program: Text {
-      gone = net_repaid(case.settled, program) + listed(case.settled, :write_off, program)
-      recovered(result, program) <= max(blamed(result, program) - gone, 0)
-    }
-  }
-
-  // A line's awards follow from the case's formulas and changes.
-  claim if succeeds {
-    every line in result.lines {
-      ledger.is_recalculated(line, case.programs, case.record(), case.blame, case.assessment_day)
-    }
-  }
-
-  // Nothing is blamed on the household in a month when it's in the clear over every change.
-  claim if succeeds {
-    every line in result.lines {
-      ledger.blames_fairly(line, case.changes, case.blame, case.assessment_day)
-    }
-  }
-
-  // Only what's blamed on late reporting is recovered.
-  claim if succeeds {
-    every program: Text { recovered(result, program) <= blamed(result, program) }
-  }
-
-  // A household that reported everything in time pays nothing back, and gets back all that it
-  // repaid.
-  claim if succeeds and case.was_reported_in_time() {
-    every program: Text { recovered(result, program) == 0 }
-  }
-
-  claim if succeeds and case.was_reported_in_time() {
-    every account in result.accounts {
-      account.refund_due.units == net_repaid(case.settled, account.program)
-    }
-  }
-
-  // No more is withheld under any name than its lines were underpaid.
-  claim if succeeds {
-    every program: Text {
-      taken_from(result.offsets, :program(program))
-        <= sum_for(result.lines, program, line => max(line.due - line.paid, 0))
-    }
-  }
-
-  // Money crosses between programs only where the case allows it.
-  claim if succeeds {
-    every offset in result.offsets {
-      offset.from is :program(_) and is_permitted(case.sharing, offset.from, offset.to)
-    }
-  }
-
-  claim if succeeds {
-    every installment in result.schedule {
-      every deduction in installment.deductions {
-        is_permitted(case.sharing, deduction.from, deduction.to)
-      }
-    }
-  }
-
-  // A debt that's the household's fault isn't waived without a reason.
-  claim if succeeds { offsets_all_it_may(result.accounts, case.sharing) }
-  claim if succeeds {
-    every account in result.accounts { waives_small_balance(account, case.waive_up_to) }
-  }
-
-  claim if succeeds {
-    every account in result.accounts {
-      if account.waived.unrecoverable > 0 {
-        is_unrecoverable(account.program, result.schedule, case)
-      }
-    }
-  }
-
-  // No month has two installments, and none is a month that has been paid already.
+  // Recovery
+  claim if succeeds { offsets_only_arrears(result) }
+  claim if succeeds { shares_only_as_permitted(result, case.sharing) }
   claim if succeeds { recovery.is_on_time(result.schedule, case.recovery) }
-  claim if succeeds {
-    every installment in result.schedule {
-      every month, _ in case.payments { month < installment.month }
-    }
-  }
-
-  // Nor is one a month that has a repayment, so no month's room is taken twice.
-  claim if succeeds {
-    every installment in result.schedule {
-      every entry in case.settled {
-        if entry.kind is :repayment { entry.month < installment.month }
-      }
-    }
-  }
-
-  // Nor is one before the month in which a change that the household is blamed for was reported.
-  claim if succeeds {
-    every installment in result.schedule {
-      every change in case.changes {
-        if case.blames(change) { change.reported.year_month() <= installment.month }
-      }
-    }
-  }
-
-  // On every day, and on either set of awards, the minimum is kept and no award passes its cap.
-  claim if succeeds {
-    every installment in result.schedule { case.plan().allows(installment) }
-  }
-
-  // The income that keeps that minimum is the awards and the other income, so none counts twice.
+  claim if succeeds { starts_after_payments(result.schedule, case) }
+  claim if succeeds { starts_after_repayments(result.schedule, case) }
+  claim if succeeds { waits_for_blamed_reports(result.schedule, case) }
+  claim if succeeds { keeps_minimum_and_award_caps(result.schedule, case) }
   claim if succeeds {
     programs.ignores_awards(case.recovery.other_income, case.programs)
   }
 
-  // Direct payments pass their cap only to clear the last of a debt, and that's done wherever the
-  // minimum allows.
-  claim if succeeds {
-    any debts: Debts {
-      are_to_recover(debts, result.accounts) and case.plan().clears_all(result.schedule, debts)
-    }
-  }
+  claim if succeeds { keeps_direct_cap_and_clears(result, case) }
+  claim if succeeds { shows_lowest_readings(result.schedule, case) }
 
-  // Whatever is cleared, the schedule never takes a cent more than is owed.
-  claim if succeeds {
-    every account in result.accounts {
-      scheduled_for(result.schedule, account.program) <= owed_after_offsets(account)
-    }
-  }
-
-  // An installment never shows more income above the minimum than the household may really have.
-  claim if succeeds {
-    every installment in result.schedule { case.plan().is_shown_at_its_lowest(installment) }
-  }
+  // Accounts
+  claim if succeeds { settles_overpayments(result) }
+  claim if succeeds { settles_arrears(result) }
+  claim if succeeds { offsets_all_it_may(result.accounts, case.sharing) }
+  claim if succeeds { waives_small_balances(result.accounts, case.waive_up_to) }
+  claim if succeeds { recovers_all_it_can(result, case) }
 
   rulebook = Rulebook.new(case.programs, case.facts)
   history = History.new(case.facts, case.changes)

@@ -49,7 +49,7 @@ pub fn withhold(routes: [Route], edit debts: Debts, edit arrears: Balances) -> O
   (owed, unpaid) = (debts, arrears)
   var funds = as_funds(arrears)
   transfers = collect(routes, edit funds, edit debts, limit)
-  for program, _ in unpaid { arrears[program] = balance(funds, :program(program)) }
+  arrears = by_program(funds)
   Offsets { transfers, repaid: less(owed, debts), withheld: less(unpaid, arrears) }
 }
 
@@ -64,4 +64,22 @@ fn as_funds(arrears: Balances) -> Funds {
   var funds = Funds()
   for program, amount in arrears { funds[:program(program)] = amount }
   funds
+}
+
+fn by_program(funds: Funds) -> Balances {
+  claim every program: Text {
+    balance(result, program) == balance(funds, :program(program))
+  }
+
+  var arrears = Balances()
+  for source, amount in funds {
+    invariant every program: Text {
+      balance(arrears, program)
+        == if _rest.has(:program(program)) { 0 } else { balance(funds, :program(program)) }
+    }
+
+    if source is :program(name) { arrears[name] = amount }
+  }
+
+  arrears
 }
