@@ -181,14 +181,15 @@ spec fn waits_for_blamed_reports(schedule: [Installment], case: Case) -> Bool {
 
 // On every day, and on either set of awards, the minimum is kept and no award passes its cap.
 spec fn keeps_minimum_and_award_caps(schedule: [Installment], case: Case) -> Bool {
-  every installment in schedule { case.plan().allows(installment) }
+  every installment in schedule { case.plan().keeps_minimum_and_award_caps(installment) }
 }
 
 // Direct payments pass their cap only to clear the last of a debt, and that's done wherever the
 // minimum allows.
 spec fn keeps_direct_cap_and_clears(outcome: Review, case: Case) -> Bool {
   any debts: Debts {
-    are_to_recover(debts, outcome.accounts) and case.plan().clears_all(outcome.schedule, debts)
+    are_to_recover(debts, outcome.accounts)
+      and case.plan().keeps_direct_cap_and_clears(outcome.schedule, debts)
   }
 }
 

@@ -1,5 +1,7 @@
 // Schedules the recovery of debts, month by month, from income above the protected minimum. Each
 // month's deductions have to keep to the limits of all of its readings (see forecast.stet).
+part clearing
+
 import json { Json }
 import time { YearMonth }
 import ./balances { balance }
@@ -11,8 +13,8 @@ import ./money { Amount, Money, excess }
 import ./problem { Problem }
 import ./programs { Assessment, Rule, Rulebook, ignores_awards }
 import ./transfers {
-  Debts, Funds, Remainders, Route, Source, Transfer, are_payable_directly, clear_remainders,
-  collect, has_no_remainder, lower_of, repaid_to, taken_from,
+  Debts, Funds, Route, Source, Transfer, are_payable_directly, collect, lower_of, repaid_to,
+  taken_from,
 }
 
 // Each Text is a formula for a monthly sum, which may use any fact. All but `other_income` may use
@@ -51,78 +53,40 @@ pub spec data Plan { terms: Terms, forecast: Forecast }
 
 // In every reading of its month, the installment keeps the minimum, and no award gives more than
 // its cap.
-pub spec fn Plan.allows(self, installment: Installment) -> Bool {
+pub spec fn Plan.keeps_minimum_and_award_caps(self, installment: Installment) -> Bool {
   opaque
   @forecast.in_every_reading(
     installment.month,
-    scope => @terms.allows(scope, installment.deductions),
+    scope => @terms.keeps_minimum_and_award_caps(scope, installment.deductions),
   )
 }
 
-spec fn Terms.allows(self, scope: Scope, deductions: [Transfer]) -> Bool {
+spec fn Terms.keeps_minimum_and_award_caps(self, scope: Scope, deductions: [Transfer]) -> Bool {
   deductions.sum(deduction => deduction.amount.units) <= @spare_in(scope) and every name: Text {
     taken_from(deductions, :program(name)) <= @cap_in(scope, :program(name))
   }
 }
 
-// Apart from the remainders that it clears, the installment's direct payments are within their cap
-// in every reading. And it leaves no remainder that it has room for. `left` is what's owed after
-// it.
-spec fn Plan.clears(self, installment: Installment, left: Debts) -> Bool {
+// In every reading of its month, the installment's direct payments are within their cap, apart from
+// the remainders that it clears (see clearing.stet). `left` is what's owed after it.
+spec fn Plan.keeps_direct_cap(self, installment: Installment, left: Debts) -> Bool {
   opaque
-  deductions = installment.deductions
-  (any cleared: Remainders {
-    cleared.are_due(deductions, left, @terms.clear_up_to)
+  any cleared: Remainders {
+    cleared.are_due(installment.deductions, left, @terms.clear_up_to)
       and @forecast.in_every_reading(
         installment.month,
-        scope => @terms.allows_direct(scope, deductions, cleared),
+        scope => @terms.keeps_direct_cap(scope, installment.deductions, cleared),
       )
-  }) and installment.leaves_no_remainder(left, @terms.clear_up_to)
-}
-
-// Each installment does so, with what it and the earlier ones leave of `debts`.
-pub spec fn Plan.clears_all(self, installments: [Installment], debts: Debts) -> Bool {
-  every at, installment in installments {
-    any left: Debts {
-      is_left(left, debts, installments[..at + 1]) and @clears(installment, left)
-    }
   }
 }
 
-spec fn is_left(left: Debts, debts: Debts, installments: [Installment]) -> Bool {
-  every program: Text {
-    balance(left, program).units + scheduled_for(installments, program)
-      == balance(debts, program).units
-  }
-}
-
-// Adding an installment changes nothing about what the earlier ones leave.
-proof fn clears_one_more(
-  plan: Plan,
-  earlier: [Installment],
-  next: Installment,
-  debts: Debts,
-  left: Debts,
-) {
-  require plan.clears_all(earlier, debts)
-  require is_left(left, debts, earlier + [next]) and plan.clears(next, left)
-
-  claim plan.clears_all(earlier + [next], debts)
-}
-
-spec fn Terms.allows_direct(
+spec fn Terms.keeps_direct_cap(
   self,
   scope: Scope,
   deductions: [Transfer],
   cleared: Remainders,
 ) -> Bool {
   taken_from(deductions, :direct) - cleared.total() <= @cap_in(scope, :direct)
-}
-
-spec fn Installment.leaves_no_remainder(self, left: Debts, up_to: Amount) -> Bool {
-  every program: Text {
-    has_no_remainder(@deductions, program, balance(left, program).units, up_to, @spare())
-  }
 }
 
 // The installment lists a reading of its month, and no other has less income above its minimum.
@@ -313,7 +277,7 @@ fn next_installment(
     installment.leaves_no_remainder(debts, limits.clear_up_to) and any cleared: Remainders {
       cleared.are_due(installment.deductions, debts, limits.clear_up_to)
         and every reading in readings {
-          limits.terms.allows_direct(reading.scope(), installment.deductions, cleared)
+          limits.terms.keeps_direct_cap(reading.scope(), installment.deductions, cleared)
         }
     }
   }
@@ -322,7 +286,7 @@ fn next_installment(
     installment.month == month
       and (any reading in readings { installment.lists(limits.terms, reading.scope()) })
       and every reading in readings {
-        limits.terms.allows(reading.scope(), installment.deductions)
+        limits.terms.keeps_minimum_and_award_caps(reading.scope(), installment.deductions)
           and installment.spare() <= limits.terms.spare_in(reading.scope())
       }
   }
@@ -413,9 +377,9 @@ pub fn schedule(
 
   claim if succeeds { is_on_time(result, terms) }
   claim if succeeds { ignores_awards(terms.other_income, rulebook.programs) }
-  claim if succeeds { plan.clears_all(result, old debts) }
+  claim if succeeds { plan.keeps_direct_cap_and_clears(result, old debts) }
   claim if succeeds {
-    every installment in result { plan.allows(installment) }
+    every installment in result { plan.keeps_minimum_and_award_caps(installment) }
   }
 
   claim if succeeds {
@@ -463,7 +427,7 @@ pub fn schedule(
   months = terms.months()
   for at, month in months {
     invariant every installment in installments { months[..at].has(installment.month) }
-    invariant plan.clears_all(installments, old debts)
+    invariant plan.keeps_direct_cap_and_clears(installments, old debts)
     invariant every route in routes {
       every done in months[..at] {
         balance(debts, route.to) == 0 or plan.has_no_room(installments, done, route.from)
@@ -473,10 +437,11 @@ pub fn schedule(
     if debts.all((_, owed) => owed == 0) { break }
     readings = readings_of(month, rulebook, history, assessment_day)
     if next_installment(limits, month, readings, routes, edit debts) is some(installment) {
-      prove plan.allows(installment)
-      prove plan.clears(installment, debts)
+      prove plan.keeps_minimum_and_award_caps(installment)
+      prove plan.keeps_direct_cap(installment, debts)
+      prove plan.clears_all_it_may(installment, debts)
       prove plan.is_shown_at_its_lowest(installment)
-      proof clears_one_more(plan, installments, installment, old debts, debts)
+      proof holds_for_one_more(plan, installments, installment, old debts, debts)
       installments.push(installment)
     } else {
       prove every route in routes {
