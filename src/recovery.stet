@@ -1,6 +1,9 @@
 // Schedules the recovery of debts, month by month, from income above the protected minimum. Each
 // month's deductions have to keep to the limits of all of its readings (see forecast.stet).
-part clearing
+//
+// This file is the scheduler. terms.stet works out what the case's terms allow, plan.stet states
+// those limits for the proofs, and clearing.stet finishes debts that are nearly repaid.
+part terms, plan, clearing
 
 import json { Json }
 import time { YearMonth }
@@ -17,122 +20,6 @@ import ./transfers {
   taken_from,
 }
 
-// Each Text is a formula for a monthly sum, which may use any fact. All but `other_income` may use
-// awards too.
-pub data Terms {
-  first_month: YearMonth,
-  last_month: YearMonth,
-  protected_minimum: Text,
-  other_income: Text,               // what the household has to live on besides its awards
-  max_deductions: Map<Text, Text>,  // by program. Nothing is deducted from one that's left out.
-  max_direct_payment: Text = "0",
-  clear_up_to: Amount = 0,  // this much of a debt may be paid on top of that, to finish it
-}
-
-pub Terms is Json
-
-// These four say what the terms come to in one reading of a month, in cents.
-spec fn Terms.minimum_in(self, scope: Scope) -> Int {
-  max(cents(@protected_minimum, scope, :ceiling), 0)
-}
-
-spec fn Terms.other_income_in(self, scope: Scope) -> Int { cents(@other_income, scope, :floor) }
-
-spec fn Terms.spare_in(self, scope: Scope) -> Int {
-  @other_income_in(scope) + scope.awards.values().sum(award => award.units) - @minimum_in(scope)
-}
-
-spec fn Terms.cap_in(self, scope: Scope, source: Source) -> Int {
-  :program(name) = source else return max(cents(@max_direct_payment, scope, :floor), 0)
-  limit = @max_deductions.get(name) else return 0
-  min(max(cents(limit, scope, :floor), 0), (scope.awards.get(name) else 0).units)
-}
-
-// The parts of a case that a schedule is worked out from.
-pub spec data Plan { terms: Terms, forecast: Forecast }
-
-// In every reading of its month, the installment keeps the minimum, and no award gives more than
-// its cap.
-pub spec fn Plan.keeps_minimum_and_award_caps(self, installment: Installment) -> Bool {
-  opaque
-  @forecast.in_every_reading(
-    installment.month,
-    scope => @terms.keeps_minimum_and_award_caps(scope, installment.deductions),
-  )
-}
-
-spec fn Terms.keeps_minimum_and_award_caps(self, scope: Scope, deductions: [Transfer]) -> Bool {
-  deductions.sum(deduction => deduction.amount.units) <= @spare_in(scope) and every name: Text {
-    taken_from(deductions, :program(name)) <= @cap_in(scope, :program(name))
-  }
-}
-
-// In every reading of its month, the installment's direct payments are within their cap, apart from
-// the remainders that it clears (see clearing.stet). `left` is what's owed after it.
-spec fn Plan.keeps_direct_cap(self, installment: Installment, left: Debts) -> Bool {
-  opaque
-  any cleared: Remainders {
-    cleared.are_due(installment.deductions, left, @terms.clear_up_to)
-      and @forecast.in_every_reading(
-        installment.month,
-        scope => @terms.keeps_direct_cap(scope, installment.deductions, cleared),
-      )
-  }
-}
-
-spec fn Terms.keeps_direct_cap(
-  self,
-  scope: Scope,
-  deductions: [Transfer],
-  cleared: Remainders,
-) -> Bool {
-  taken_from(deductions, :direct) - cleared.total() <= @cap_in(scope, :direct)
-}
-
-// The installment lists a reading of its month, and no other has less income above its minimum.
-pub spec fn Plan.is_shown_at_its_lowest(self, installment: Installment) -> Bool {
-  opaque
-  @forecast.in_some_reading(installment.month, scope => installment.lists(@terms, scope))
-    and @forecast.in_every_reading(
-      installment.month,
-      scope => installment.spare() <= @terms.spare_in(scope),
-    )
-}
-
-spec fn Installment.lists(self, terms: Terms, scope: Scope) -> Bool {
-  identical(@awards, scope.awards)
-    and @other_income.units == terms.other_income_in(scope)
-    and @protected_minimum.units == terms.minimum_in(scope)
-}
-
-spec fn Installment.spare(self) -> Int {
-  @other_income.units + @awards.values().sum(award => award.units) - @protected_minimum.units
-}
-
-// After these deductions, the household is down to its minimum or `source` has given all it may.
-// Only a direct payment that clears a debt can pass a cap.
-spec fn Terms.is_full(self, scope: Scope, deductions: [Transfer], source: Source) -> Bool {
-  deductions.sum(deduction => deduction.amount.units) >= @spare_in(scope)
-    or taken_from(deductions, source) >= @cap_in(scope, source)
-}
-
-spec fn Plan.is_full(self, month: YearMonth, deductions: [Transfer], source: Source) -> Bool {
-  opaque
-  @forecast.in_some_reading(month, scope => @terms.is_full(scope, deductions, source))
-}
-
-// The month has no room for another cent from `source`, with its installment or without one.
-pub spec fn Plan.has_no_room(
-  self,
-  installments: [Installment],
-  month: YearMonth,
-  source: Source,
-) -> Bool {
-  @is_full(month, [], source) or any installment in installments {
-    installment.month == month and @is_full(month, installment.deductions, source)
-  }
-}
-
 // One month of the schedule. Its awards, income and minimum are those of the reading that has the
 // least to spare.
 pub type Installment {
@@ -146,120 +33,6 @@ pub type Installment {
     >= @protected_minimum
 
 pub Installment is Json
-
-// The limits in the Terms, once their formulas have been checked.
-type Limits {
-  protected_minimum: Rule,
-  other_income: Rule,
-  max_deductions: Map<Text, Rule>,
-  max_direct_payment: Rule,
-  clear_up_to: Amount,
-  terms: ProofOnly<Terms>,
-}
-  claim @protected_minimum.text == @terms.protected_minimum
-  claim @other_income.text == @terms.other_income
-  claim @max_direct_payment.text == @terms.max_direct_payment
-  claim @clear_up_to == @terms.clear_up_to
-  claim every program: Text {
-    @max_deductions.get(program)?.text == @terms.max_deductions.get(program)
-  }
-
-fn Limits.new(terms: Terms, rulebook: Rulebook) -> Limits {
-  claim if succeeds { identical(result.terms, terms) }
-  claim if succeeds { ignores_awards(terms.other_income, rulebook.programs) }
-
-  var max_deductions = Map<Text, Rule>()
-  for program, text in terms.max_deductions {
-    if not rulebook.has_program(program) { fail Problem.unknown_program(program) }
-    max_deductions[program] = rulebook.compile("the largest deduction from {program}", text)
-  }
-
-  protected_minimum = rulebook.compile("the protected minimum", terms.protected_minimum)
-  other_income = rulebook.compile("the other income", terms.other_income)
-  if rulebook.first_program_in(other_income) is some(program) {
-    fail Problem.award_in_other_income(program)
-  }
-
-  Limits {
-    protected_minimum,
-    other_income,
-    max_deductions,
-    max_direct_payment: rulebook.compile("the largest direct payment", terms.max_direct_payment),
-    clear_up_to: terms.clear_up_to,
-    terms: proof_only(terms),
-  }
-}
-
-// Returns the most that each source may give in one reading of a month.
-fn Limits.funds(self, assessment: Assessment) -> Funds {
-  claim if succeeds {
-    every source: Source {
-      balance(result, source).units == @terms.cap_in(assessment.scope(), source)
-    }
-  }
-
-  var funds = Funds()
-  funds[:direct] = excess(assessment.evaluate(@max_direct_payment, :floor), 0)
-  for program, rule in @max_deductions {
-    invariant every source: Source {
-      is_to_come = source is :program(name) and _rest.has(name)
-      balance(funds, source).units
-        == if is_to_come { 0 } else { @terms.cap_in(assessment.scope(), source) }
-    }
-
-    limit = excess(assessment.evaluate(rule, :floor), 0)
-    funds[:program(program)] = min(limit, assessment.awards[program])
-  }
-
-  funds
-}
-
-// Returns the most that each source may give in every one of the readings.
-fn Limits.lowest_funds(self, readings: [Assessment]) -> Funds {
-  require not readings.is_empty()
-
-  claim if succeeds { @terms.are_lowest(result, readings) }
-
-  var lowest = @funds(readings[0])
-  for at in 1..readings.size { lowest = lower_of(lowest, @funds(readings[at])) }
-  lowest
-}
-
-spec fn Terms.are_lowest(self, funds: Funds, readings: [Assessment]) -> Bool {
-  every source: Source {
-    (every reading in readings {
-      balance(funds, source).units <= @cap_in(reading.scope(), source)
-    })
-      and any reading in readings {
-        balance(funds, source).units == @cap_in(reading.scope(), source)
-      }
-  }
-}
-
-// What the household has to live on in one reading of a month.
-data Budget {
-  awards: Map<Text, Amount>,
-  other_income: Money,
-  protected_minimum: Amount,
-  spare: Amount,  // the income above the minimum
-}
-
-fn Limits.budget(self, reading: Assessment) -> Budget {
-  claim if succeeds {
-    identical(result.awards, reading.awards)
-      and result.other_income.units == @terms.other_income_in(reading.scope())
-      and result.protected_minimum.units == @terms.minimum_in(reading.scope())
-      and result.spare.units == max(@terms.spare_in(reading.scope()), 0)
-  }
-
-  // Every fraction of a cent is rounded in the household's favor.
-  protected_minimum = excess(reading.evaluate(@protected_minimum, :ceiling), 0)
-  other_income = reading.evaluate(@other_income, :floor)
-  awarded = money.total(reading.awards.values()) else fail Problem.totals_too_large
-  income = other_income.checked_add(awarded) else fail Problem.totals_too_large
-  spare = excess(income, protected_minimum)
-  Budget { awards: reading.awards, other_income, protected_minimum, spare }
-}
 
 // Returns none if nothing can be recovered this month. Of the readings that have the least to
 // spare, the installment shows the first.
@@ -325,36 +98,6 @@ fn next_installment(
   }
 
   Installment { month, awards, other_income, protected_minimum, deductions }
-}
-
-// This is in cents.
-pub spec fn scheduled_for(installments: [Installment], program: Text) -> Int {
-  installments.sum(installment => repaid_to(installment.deductions, program))
-}
-
-// The installments are within the terms' months and in order, so no month has two.
-pub spec fn is_on_time(installments: [Installment], terms: Terms) -> Bool {
-  every j, installment in installments {
-    terms.first_month <= installment.month <= terms.last_month
-      and every i in 0..j { installments[i].month < installment.month }
-  }
-}
-
-fn Terms.months(self) -> List<YearMonth> {
-  claim every j, month in result {
-    @first_month <= month <= @last_month and every i in 0..j { result[i] < month }
-  }
-
-  claim every month: YearMonth {
-    if @first_month <= month <= @last_month { result.has(month) }
-  }
-
-  months = @first_month.through(@last_month)
-  prove every month: YearMonth {
-    if @first_month <= month <= @last_month { months[@first_month.months_until(month)] == month }
-  }
-
-  months
 }
 
 // Recovers what it can of `debts` within the terms, and leaves the rest there. Each month's awards
