@@ -1,5 +1,5 @@
 import time { Date }
-import ./src/helpers { day, month }
+import ./src/helpers { change_to, day, month }
 import ./src/money { Money }
 
 const example_file: [u8] = embed "examples/new-job.json"
@@ -298,15 +298,7 @@ test "a report that was in time doesn't limit recovery" {
   expect result.schedule.is_empty() and result.accounts[1].arrears_payable == 320
 }
 
-fn rent_rise(happened: Str, reported: Str) -> Change {
-  Change {
-    fact: "rent",
-    value: 900,
-    happened: day(happened),
-    reported: day(reported),
-    processed: none,
-  }
-}
+fn rent_rise(happened: Str, reported: Str) -> Change { change_to("rent", 900, happened, reported) }
 
 test "a late report limits it only if a payment was assessed once the change had happened" {
   expect review(example_with([rent_rise("05-02", "11-16")])) == review(example())
@@ -347,58 +339,59 @@ test "a case may run from the first day of the calendar to the last" {
   expect review(case).accounts[0].waived.agency_delay == 1600
 }
 
-// Gives each installment as its month, its awards, its other income, its deductions and what's
-// left.
+// Gives each installment as its month and its deductions.
+fn transfers_of(case: Case) -> List<Text> {
+  review(case).schedule.map(installment => "{installment.month}: {deductions_in(installment)}")
+}
+
+// Gives each installment's awards and other income too, and what its deductions leave of them.
 fn schedule_of(case: Case) -> List<Text> {
   review(case).schedule.map(installment => {
-    awards = ["cash", "food", "housing"].map(name => short(installment.awards[name])).join("/")
-    taken = installment.deductions.map(deduction => {
-      source = if deduction.from is :program(name) { name } else { "direct" }
-      "{source} {short(deduction.amount)}"
-    })
-
-    income = installment.other_income + installment.awards.values().sum()
-    left = income - installment.deductions.sum(deduction => deduction.amount)
-    other = short(installment.other_income)
-    "{installment.month}: {awards} + {other} - {taken.join(" - ")} = {short(left)}"
+    Installment { awards, other_income, deductions, .. } = installment
+    paid = ["cash", "food", "housing"].map(name => short(awards[name])).join("/")
+    left = other_income + awards.values().sum() - deductions.sum(deduction => deduction.amount)
+    income = "{paid} + {short(other_income)}"
+    "{installment.month}: {income} - ({deductions_in(installment)}) = {short(left)}"
   })
+}
+
+// Writes 32.50 from food that repays cash as "food>cash 32.5".
+fn deductions_in(installment: Installment) -> Text {
+  installment.deductions
+    .map(deduction => {
+      source = if deduction.from is :program(name) { name } else { "direct" }
+      "{source}>{deduction.to} {short(deduction.amount)}"
+    })
+    .join(", ")
 }
 
 fn short(sum: Money) -> Text { sum.text().without_trailing_zeros() }
 
 fn with_third_child(processed: Str) -> Case {
-  var case = example()
-  case.recovery.protected_minimum = "2100"
-  case.changes.push(Change {
-    fact: "children",
-    value: 3,
-    happened: day("05-10"),
-    reported: day("05-12"),
-    processed: day(processed),
-  })
-
+  var case = with_minimum("2100")
+  case.changes.push(change_to("children", 3, happened: "05-10", reported: "05-12", processed))
   case
 }
 
 test "until a birth is processed, the minimum is kept on the old awards" {
   expect schedule_of(with_third_child(processed: "11-20")) == [
-    "2026-07: 250/375/550 + 1000 - cash 62.5 - food 12.5 = 2100",
-    "2026-08: 250/375/550 + 1000 - cash 62.5 - food 12.5 = 2100",
-    "2026-09: 250/375/550 + 1000 - cash 62.5 - food 12.5 = 2100",
-    "2026-10: 250/375/550 + 1000 - cash 62.5 - food 12.5 = 2100",
-    "2026-11: 250/375/550 + 1000 - cash 62.5 - food 12.5 = 2100",
-    "2026-12: 350/445/530 + 1000 - cash 87.5 - food 17.5 = 2220",
+    "2026-07: 250/375/550 + 1000 - (cash>cash 62.5, food>cash 12.5) = 2100",
+    "2026-08: 250/375/550 + 1000 - (cash>cash 62.5, food>cash 12.5) = 2100",
+    "2026-09: 250/375/550 + 1000 - (cash>cash 62.5, food>cash 12.5) = 2100",
+    "2026-10: 250/375/550 + 1000 - (cash>cash 62.5, food>cash 12.5) = 2100",
+    "2026-11: 250/375/550 + 1000 - (cash>cash 62.5, food>cash 12.5) = 2100",
+    "2026-12: 350/445/530 + 1000 - (cash>cash 87.5, food>cash 17.5) = 2220",
   ]
 }
 
 test "a change that's processed on the assessment day is in payment that month" {
   expect schedule_of(with_third_child(processed: "11-01")) == [
-    "2026-07: 250/375/550 + 1000 - cash 62.5 - food 12.5 = 2100",
-    "2026-08: 250/375/550 + 1000 - cash 62.5 - food 12.5 = 2100",
-    "2026-09: 250/375/550 + 1000 - cash 62.5 - food 12.5 = 2100",
-    "2026-10: 250/375/550 + 1000 - cash 62.5 - food 12.5 = 2100",
-    "2026-11: 350/445/530 + 1000 - cash 87.5 - food 66.75 = 2170.75",
-    "2026-12: 350/445/530 + 1000 - cash 25.75 = 2299.25",
+    "2026-07: 250/375/550 + 1000 - (cash>cash 62.5, food>cash 12.5) = 2100",
+    "2026-08: 250/375/550 + 1000 - (cash>cash 62.5, food>cash 12.5) = 2100",
+    "2026-09: 250/375/550 + 1000 - (cash>cash 62.5, food>cash 12.5) = 2100",
+    "2026-10: 250/375/550 + 1000 - (cash>cash 62.5, food>cash 12.5) = 2100",
+    "2026-11: 350/445/530 + 1000 - (cash>cash 87.5, food>cash 66.75) = 2170.75",
+    "2026-12: 350/445/530 + 1000 - (cash>cash 25.75) = 2299.25",
   ]
 }
 
@@ -407,17 +400,17 @@ test "a cap holds on the award in payment, even when the corrected awards are sh
   case.recovery.protected_minimum = "1500"
   case.changes[0].processed = none
   expect schedule_of(case) == [
-    "2026-07: 250/375/550 + 1000 - cash 62.5 - food 44.25 = 2068.25",
-    "2026-08: 250/375/550 + 1000 - cash 62.5 - food 44.25 = 2068.25",
-    "2026-09: 250/375/550 + 1000 - cash 62.5 - food 44.25 = 2068.25",
-    "2026-10: 250/375/550 + 1000 - cash 62.5 - food 44.25 = 2068.25",
-    "2026-11: 250/375/550 + 1000 - cash 53 = 2122",
+    "2026-07: 250/375/550 + 1000 - (cash>cash 62.5, food>cash 44.25) = 2068.25",
+    "2026-08: 250/375/550 + 1000 - (cash>cash 62.5, food>cash 44.25) = 2068.25",
+    "2026-09: 250/375/550 + 1000 - (cash>cash 62.5, food>cash 44.25) = 2068.25",
+    "2026-10: 250/375/550 + 1000 - (cash>cash 62.5, food>cash 44.25) = 2068.25",
+    "2026-11: 250/375/550 + 1000 - (cash>cash 53) = 2122",
   ]
 }
 
 // A change that's reported and processed before recovery begins.
 fn foreseen(fact: Str, value: Fact, happens: Str) -> Change {
-  Change { fact, value, happened: day(happens), reported: day("06-20"), processed: day("06-25") }
+  change_to(fact, value, happens, reported: "06-20", processed: "06-25")
 }
 
 fn example_with(changes: [Change]) -> Case {
@@ -433,26 +426,26 @@ test "nothing is deducted in the month that a job ends" {
 
 test "a fall in income on a month's last day stands for all of it" {
   expect schedule_of(example_with([foreseen("earnings", 950, "07-31")])) == [
-    "2026-07: 250/375/550 + 950 - cash 45 = 2080",
-    "2026-08: 275/370/555 + 950 - cash 68.75 - food 1.25 = 2080",
-    "2026-09: 275/370/555 + 950 - cash 68.75 - food 1.25 = 2080",
-    "2026-10: 275/370/555 + 950 - cash 68.75 - food 1.25 = 2080",
-    "2026-11: 275/370/555 + 950 - cash 68.75 - food 1.25 = 2080",
-    "2026-12: 275/370/555 + 950 - cash 68.75 - food 1.25 = 2080",
-    "2027-01: 275/370/555 + 950 - cash 68.75 - food 1.25 = 2080",
-    "2027-02: 275/370/555 + 950 - cash 15 = 2135",
+    "2026-07: 250/375/550 + 950 - (cash>cash 45) = 2080",
+    "2026-08: 275/370/555 + 950 - (cash>cash 68.75, food>cash 1.25) = 2080",
+    "2026-09: 275/370/555 + 950 - (cash>cash 68.75, food>cash 1.25) = 2080",
+    "2026-10: 275/370/555 + 950 - (cash>cash 68.75, food>cash 1.25) = 2080",
+    "2026-11: 275/370/555 + 950 - (cash>cash 68.75, food>cash 1.25) = 2080",
+    "2026-12: 275/370/555 + 950 - (cash>cash 68.75, food>cash 1.25) = 2080",
+    "2027-01: 275/370/555 + 950 - (cash>cash 68.75, food>cash 1.25) = 2080",
+    "2027-02: 275/370/555 + 950 - (cash>cash 15) = 2135",
   ]
 }
 
 test "a month with a gap in earnings is left out, and recovery goes on after it" {
   gap = [foreseen("earnings", 0, "08-10"), foreseen("earnings", 1000, "08-20")]
   expect schedule_of(example_with(gap)) == [
-    "2026-07: 250/375/550 + 1000 - cash 62.5 - food 32.5 = 2080",
-    "2026-09: 250/375/550 + 1000 - cash 62.5 - food 32.5 = 2080",
-    "2026-10: 250/375/550 + 1000 - cash 62.5 - food 32.5 = 2080",
-    "2026-11: 250/375/550 + 1000 - cash 62.5 - food 32.5 = 2080",
-    "2026-12: 250/375/550 + 1000 - cash 62.5 - food 32.5 = 2080",
-    "2027-01: 250/375/550 + 1000 - cash 5 = 2170",
+    "2026-07: 250/375/550 + 1000 - (cash>cash 62.5, food>cash 32.5) = 2080",
+    "2026-09: 250/375/550 + 1000 - (cash>cash 62.5, food>cash 32.5) = 2080",
+    "2026-10: 250/375/550 + 1000 - (cash>cash 62.5, food>cash 32.5) = 2080",
+    "2026-11: 250/375/550 + 1000 - (cash>cash 62.5, food>cash 32.5) = 2080",
+    "2026-12: 250/375/550 + 1000 - (cash>cash 62.5, food>cash 32.5) = 2080",
+    "2027-01: 250/375/550 + 1000 - (cash>cash 5) = 2170",
   ]
 }
 
@@ -470,11 +463,11 @@ test "a tie shows the corrected awards, and then the earliest day" {
   var case = example_with([foreseen("earnings", 900, "07-10"), foreseen("earnings", 1100, "07-20")])
   case.changes[0].processed = none
   case.recovery.protected_minimum = "earnings + cash + food + housing - 10"
-  expect schedule_of(case)[0] == "2026-07: 250/375/550 + 1000 - cash 10 = 2165"
+  expect schedule_of(case)[0] == "2026-07: 250/375/550 + 1000 - (cash>cash 10) = 2165"
 
   // The corrected awards on July 20 tie with those in payment on July 1.
   case.recovery.protected_minimum += " - if(or(cash = 650, earnings = 1100), 0, 1)"
-  expect schedule_of(case)[0] == "2026-07: 250/375/550 + 1100 - cash 10 = 2265"
+  expect schedule_of(case)[0] == "2026-07: 250/375/550 + 1100 - (cash>cash 10) = 2265"
 }
 
 test "each cap is at its own lowest, on whichever day that is" {
@@ -482,7 +475,8 @@ test "each cap is at its own lowest, on whichever day that is" {
   case.recovery.max_deductions["cash"] = "rent / 100"
   case.recovery.max_direct_payment = "20 - rent / 100"
   case.recovery.max_deductions["food"] = "if(rent = 800, 3, 50)"
-  expect schedule_of(case)[0] == "2026-07: 250/375/550 + 1000 - cash 7 - food 3 - direct 11 = 2154"
+  expect schedule_of(case)[0]
+    == "2026-07: 250/375/550 + 1000 - (cash>cash 7, food>cash 3, direct>cash 11) = 2154"
 }
 
 test "a division by zero on any day is refused, unless the debt was repaid before that month" {
@@ -513,7 +507,7 @@ fn second_review(more: [Settlement] = []) -> Case {
 }
 
 fn full_months(months: [Str]) -> List<Text> {
-  months.map(name => "{name}: 250/375/550 + 1000 - cash 62.5 - food 32.5 = 2080")
+  months.map(name => "{name}: 250/375/550 + 1000 - (cash>cash 62.5, food>cash 32.5) = 2080")
 }
 
 test "a second review schedules only what hasn't been repaid" {
@@ -521,7 +515,7 @@ test "a second review schedules only what hasn't been repaid" {
   expect cash.repaid == 285 and cash.offset == 320 and cash.scheduled == 195
   expect cash.refund_due == 0
   expect schedule_of(second_review())
-    == full_months(["2026-10", "2026-11"]) + ["2026-12: 250/375/550 + 1000 - cash 5 = 2170"]
+    == full_months(["2026-10", "2026-11"]) + ["2026-12: 250/375/550 + 1000 - (cash>cash 5) = 2170"]
 }
 
 test "when an appeal is won, the repayments are refunded, and only once" {
@@ -587,7 +581,7 @@ test "arrears that have been paid out can't be offset" {
   expect food.arrears_paid == 120 and food.arrears_withheld == 200 and food.arrears_payable == 0
   expect schedule_of(case)
     == full_months(["2026-10", "2026-11", "2026-12"])
-      + ["2027-01: 250/375/550 + 1000 - cash 30 = 2145"]
+      + ["2027-01: 250/375/550 + 1000 - (cash>cash 30) = 2145"]
 }
 
 test "arrears that were paid in excess aren't recovered, and don't lessen a refund" {
@@ -613,7 +607,7 @@ test "a refund isn't withheld for another debt, even where sharing allows it" {
   expect result.offsets.is_empty() and result.accounts[0].scheduled == 515
   expect schedule_of(case)
     == full_months(["2026-10", "2026-11", "2026-12", "2027-01", "2027-02"])
-      + ["2027-03: 250/375/550 + 1000 - cash 40 = 2135"]
+      + ["2027-03: 250/375/550 + 1000 - (cash>cash 40) = 2135"]
 }
 
 test "once recovery has ended, a review needs a later last month" {
@@ -680,18 +674,6 @@ fn clearing_two_debts(up_to: Amount) -> Case {
   var case = Case { ..clearing(up_to), waive_up_to: Map() }
   case.recovery.max_deductions["housing"] = "15"
   case
-}
-
-// Gives each installment as its month and its transfers.
-fn transfers_of(case: Case) -> List<Text> {
-  review(case).schedule.map(installment => {
-    taken = installment.deductions.map(deduction => {
-      source = if deduction.from is :program(name) { name } else { "direct" }
-      "{source}>{deduction.to} {short(deduction.amount)}"
-    })
-
-    "{installment.month}: {taken.join(", ")}"
-  })
 }
 
 const at_caps = "cash>cash 62.5, food>cash 56.25"
@@ -793,18 +775,10 @@ test "a change of rate reaches the awards in payment only once it's processed" {
   var case = with_minimum("2175")
   case.programs[0].award = case.programs[0].award.replace("450", "base")
   case.facts["base"] = 450
-  july = day("07-01")
-  case.changes.push(Change {
-    fact: "base",
-    value: 550,
-    happened: july,
-    reported: july,
-    processed: none,
-  })
-
+  case.changes.push(change_to("base", 550, happened: "07-01", reported: "07-01"))
   expect review(case).schedule.is_empty() and review(case).accounts[0].waived.unrecoverable == 480
 
-  case.changes[1].processed = july
+  case.changes[1].processed = day("07-01")
   expect transfers_of(case)
     == months_of("cash>cash 50", [7, 8, 9, 10, 11, 12]) + [
       "2027-01: cash>cash 50",

@@ -8,12 +8,22 @@ pub fn day(text: Str) -> Date { Date.read("2026-{text}") else panic("that isn't 
 
 pub fn month(number: Int) -> YearMonth { YearMonth { year: 2026, month: number } }
 
-pub fn earnings(value: Fact, happened: Str, reported: Str, processed: Str? = none) -> Change {
+pub fn change_to(
+  fact: Str,
+  value: Fact,
+  happened: Str,
+  reported: Str,
+  processed: Str? = none,
+) -> Change {
   Change {
-    fact: "earnings",
+    fact,
     value,
     happened: day(happened),
     reported: day(reported),
     processed: processed.map(text => day(text)),
   }
+}
+
+pub fn earnings(value: Fact, happened: Str, reported: Str, processed: Str? = none) -> Change {
+  change_to("earnings", value, happened, reported, processed)
 }
