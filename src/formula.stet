@@ -18,6 +18,7 @@ pub data DivisionByZero {}
 
 type Expression =
   | number(Fraction)
+  | percentage(value: Fraction, offset: Size)  // 25% is 1/4, and `offset` is where it's written
   | name(Text)
   | negated(Expression)
   | compare(Expression, Comparison, Expression)
@@ -61,24 +62,15 @@ pub fn is_name(text: Str) -> Bool {
   text.get(0) is some(first) and not first.is_digit() and text.skip(0, name_characters) == text.size
 }
 
-// The offset of the first percentage so far that no `*`, `/` or comparison is known to enclose. If
-// it were accepted, 25% would be taken for 25 cents.
-type LoosePercentage = Size?
-
 pub fn parse(text: Str) -> Formula fails scan.ParseError {
-  var input = scan.new(text), loose: LoosePercentage = none
+  var input = scan.new(text)
   check_commas(input)
-  root = parse_comparison(edit input, edit loose) catch TooDeep(_) {
+  root = parse_comparison(edit input) catch TooDeep(_) {
     fail input.error("the formula is nested too deeply")
   }
 
   input.expect_end()
-  if loose is some(at) {
-    fail input.error_at(
-      at,
-      "this percentage isn't of anything: multiply it by a sum, as in 25% * 400",
-    )
-  }
+  check_percentages(input, root)
 
   var names = Set<Text>()
   root.add_names(edit names)
@@ -99,37 +91,58 @@ fn check_commas(input: Scanner) {
   }
 }
 
-fn parse_comparison(edit input: Scanner, edit loose: LoosePercentage) -> Expression {
-  loose_before = loose
-  left = parse_sum(edit input, edit loose)
+// A percentage has to be of something, or 25% would be taken for 25 cents.
+fn check_percentages(input: Scanner, root: Expression) {
+  if root.first_loose_percentage() is some(at) {
+    fail input.error_at(
+      at,
+      "this percentage isn't of anything: multiply it by a sum, as in 25% * 400",
+    )
+  }
+}
+
+// Returns the offset of the first percentage that no `*`, `/` or comparison encloses.
+fn Expression.first_loose_percentage(self) -> Size? {
+  match self {
+    :percentage(_, offset) => offset
+    :number(_) | :name(_) | :compare(_, _, _) => none
+    :negated(inner) => inner.first_loose_percentage()
+    :chain(first, rest) => {
+      // A chain is all sum or all product, so its first operator says which.
+      if rest[0].0 is :multiply | :divide { return none }
+      first.first_loose_percentage()
+        else rest.filter_map(((_, term)) => term.first_loose_percentage()).first()
+    }
+    :call(_, arguments) => arguments.filter_map(each => each.first_loose_percentage()).first()
+  }
+}
+
+fn parse_comparison(edit input: Scanner) -> Expression {
+  left = parse_sum(edit input)
   for comparison in Comparison.all {
     if input.eat_token(comparison.symbol) {
-      right = parse_sum(edit input, edit loose)
-      loose = loose_before
-      return :compare(left, comparison, right)
+      return :compare(left, comparison, parse_sum(edit input))
     }
   }
 
   left
 }
 
-fn parse_sum(edit input: Scanner, edit loose: LoosePercentage) -> Expression {
-  first = parse_product(edit input, edit loose)
+fn parse_sum(edit input: Scanner) -> Expression {
+  first = parse_product(edit input)
   var rest = List<(Operator, Expression)>()
   while eat_operator(edit input, [:add, :subtract]) is some(operator) {
-    rest.push((operator, parse_product(edit input, edit loose)))
+    rest.push((operator, parse_product(edit input)))
   }
 
   if rest.is_empty() { first } else { :chain(first, rest) }
 }
 
-fn parse_product(edit input: Scanner, edit loose: LoosePercentage) -> Expression {
-  loose_before = loose
-  first = parse_operand(edit input, edit loose)
+fn parse_product(edit input: Scanner) -> Expression {
+  first = parse_operand(edit input)
   var rest = List<(Operator, Expression)>()
   while eat_operator(edit input, [:multiply, :divide]) is some(operator) {
-    rest.push((operator, parse_operand(edit input, edit loose)))
-    loose = loose_before
+    rest.push((operator, parse_operand(edit input)))
   }
 
   if rest.is_empty() { first } else { :chain(first, rest) }
@@ -143,21 +156,19 @@ fn eat_operator(edit input: Scanner, operators: [Operator]) -> Operator? {
   none
 }
 
-fn parse_operand(edit input: Scanner, edit loose: LoosePercentage) -> Expression {
+fn parse_operand(edit input: Scanner) -> Expression {
   // This keeps a damaged formula from overflowing the stack. It's 200 levels of nesting, and the
   // operand inside them.
   max_depth 201
 
-  if input.eat_token("-") { return :negated(parse_operand(edit input, edit loose)) }
+  if input.eat_token("-") { return :negated(parse_operand(edit input)) }
   if input.eat_token("(") {
-    inner = parse_comparison(edit input, edit loose)
+    inner = parse_comparison(edit input)
     input.expect_token(")")
     return inner
   }
 
-  if input.skip_to_token() is some(next) and next.is_digit() {
-    return :number(parse_number(edit input, edit loose))
-  }
+  if input.skip_to_token() is some(next) and next.is_digit() { return parse_number(edit input) }
 
   start = input.offset()
   word = input.eat_while(name_characters)
@@ -166,8 +177,8 @@ fn parse_operand(edit input: Scanner, edit loose: LoosePercentage) -> Expression
 
   function = Function.all.first_where(known => known.word == word)
     else fail input.error_at(start, "there is no function named {word}")
-  var arguments: List<Expression> = [parse_comparison(edit input, edit loose)]
-  while input.eat_token(",") { arguments.push(parse_comparison(edit input, edit loose)) }
+  var arguments: List<Expression> = [parse_comparison(edit input)]
+  while input.eat_token(",") { arguments.push(parse_comparison(edit input)) }
   input.expect_token(")")
   if function.arity is some(arity) and arguments.size != arity {
     fail input.error_at(start, "{word} takes {arity.with_noun("argument", "arguments")}")
@@ -176,22 +187,21 @@ fn parse_operand(edit input: Scanner, edit loose: LoosePercentage) -> Expression
   :call(function, arguments)
 }
 
-fn parse_number(edit input: Scanner, edit loose: LoosePercentage) -> Fraction {
+fn parse_number(edit input: Scanner) -> Expression {
   start = input.offset()
   whole = input.eat_while(digits)
   decimals = if input.eat(".") { input.eat_while(digits) } else { "" }
   all_digits = "{whole}{decimals}"
   number = Integer.parse_decimal(all_digits, all_digits.size) else panic("these are all digits")
-  if not input.eat_token("%") { return Fraction.scaled(number, decimals.size) }
-  loose = loose else start
-  Fraction.scaled(number, decimals.size + 2)
+  if not input.eat_token("%") { return :number(Fraction.scaled(number, decimals.size)) }
+  :percentage(Fraction.scaled(number, decimals.size + 2), start)
 }
 
 fn Expression.add_names(self, edit names: Set<Text>) {
   claim names.has_all(old names) and @depends_only_on(names)
 
   match self {
-    :number(_) => {}
+    :number(_) | :percentage(_, _) => {}
     :name(name) => names.add(name)
     :negated(inner) => inner.add_names(edit names)
     :compare(left, _, right) => {
@@ -225,7 +235,7 @@ fn Expression.evaluate(self, values: Map<Text, Fraction>) -> Fraction {
   }
 
   match self {
-    :number(number) => number
+    :number(number) | :percentage(number, _) => number
     :name(name) => values.get(name) else panic("a formula's names are checked before it's used")
     :negated(inner) => inner.evaluate(values).negated()
     :compare(left, comparison, right) => {

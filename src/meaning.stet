@@ -25,7 +25,7 @@ pub spec fn cents(text: Text, scope: Scope, rounding: Rounding) -> Int {
 
 spec fn Expression.meaning(self, scope: Scope) -> Ratio {
   match self {
-    :number(number) => number.ratio()
+    :number(number) | :percentage(number, _) => number.ratio()
     :name(name) => scope.value_of(name)
     :negated(inner) => inner.meaning(scope).negated()
     :compare(left, comparison, right) => {
