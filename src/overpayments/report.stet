@@ -2,6 +2,48 @@
 import overpayments { Account, Installment, Line, Money, Review, Source, Transfer }
 import unicode
 
+// The columns of the tables of accounts. Those that come from the case's `settled` are shown only
+// if one of them isn't 0 in some account.
+table Column           | heading: Str            | is_settled: Bool {
+  overpaid             | "Overpaid"              | false
+  repaid               | "Repaid"                | true
+  offset               | "Offset"                | false
+  scheduled            | "Scheduled"             | false
+  waived_agency        | "Waived: agency"        | false
+  waived_small         | "Waived: small"         | false
+  waived_unrecoverable | "Waived: unrecoverable" | false
+  written_off          | "Written off"           | true
+  underpaid            | "Underpaid"             | false
+  already_paid         | "Already paid"          | true
+  withheld             | "Withheld"              | false
+  to_pay               | "To pay"                | false
+  paid_in_excess       | "Paid in excess"        | true
+  to_refund            | "To refund"             | true
+}
+
+fn Column.sum_in(self, account: Account) -> Money {
+  match self {
+    :overpaid => account.overpaid
+    :repaid => account.repaid
+    :offset => account.offset
+    :scheduled => account.scheduled
+    :waived_agency => account.waived.agency_delay
+    :waived_small => account.waived.small_balance
+    :waived_unrecoverable => account.waived.unrecoverable
+    :written_off => account.waived.written_off
+    :underpaid => account.arrears
+    :already_paid => account.arrears_paid
+    :withheld => account.arrears_withheld
+    :to_pay => account.arrears_payable
+    :paid_in_excess => account.arrears_excess
+    :to_refund => account.refund_due
+  }
+}
+
+fn has_settled_sums(account: Account) -> Bool {
+  Column.all.any(column => column.is_settled and column.sum_in(account) > 0)
+}
+
 pub fn text(review: Review) -> Text {
   shows_settled = review.accounts.any(account => has_settled_sums(account))
   var sections: List<Text> = [
@@ -30,72 +72,48 @@ fn payments(lines: [Line]) -> Text {
   )
 }
 
-fn has_settled_sums(account: Account) -> Bool {
-  Account { repaid, refund_due, waived, arrears_paid, arrears_excess, .. } = account
-  [repaid, refund_due, waived.written_off, arrears_paid, arrears_excess].any(sum => sum > 0)
-}
-
-// In the tables of overpayments and arrears, the second and last sums are the settled ones.
-fn shown<T: Copy>(take columns: List<T>, shows_settled: Bool) -> List<T> {
-  if not shows_settled {
-    _ = columns.pop()
-    _ = columns.remove(1)
-  }
-
-  columns
-}
-
 fn overpayments(accounts: [Account], shows_settled: Bool) -> Text {
-  headings: List<Text> = [
-    "Overpaid",
-    "Repaid",
-    "Offset",
-    "Scheduled",
-    "Waived: agency",
-    "Waived: small",
-    "Waived: unrecoverable",
-    "Written off",
-  ]
-  rows = accounts.filter(account => account.overpaid > 0).map(account => {
-    sums: List<Money> = [
-      account.overpaid,
-      account.repaid,
-      account.offset,
-      account.scheduled,
-      account.waived.agency_delay,
-      account.waived.small_balance,
-      account.waived.unrecoverable,
-      account.waived.written_off,
-    ]
-    row([account.program], shown(sums, shows_settled))
-  })
-
-  section("Overpayments", ["Program"], shown(headings, shows_settled), rows)
+  accounts_section(
+    "Overpayments",
+    accounts.filter(account => account.overpaid > 0),
+    [
+      :overpaid,
+      :repaid,
+      :offset,
+      :scheduled,
+      :waived_agency,
+      :waived_small,
+      :waived_unrecoverable,
+      :written_off,
+    ],
+    shows_settled,
+  )
 }
 
 fn arrears(accounts: [Account], shows_settled: Bool) -> Text {
-  headings: List<Text> = ["Underpaid", "Already paid", "Withheld", "To pay", "Paid in excess"]
-  rows = accounts
-    .filter(account => account.arrears > 0 or account.arrears_excess > 0)
-    .map(account => {
-      sums: List<Money> = [
-        account.arrears,
-        account.arrears_paid,
-        account.arrears_withheld,
-        account.arrears_payable,
-        account.arrears_excess,
-      ]
-      row([account.program], shown(sums, shows_settled))
-    })
-
-  section("Arrears", ["Program"], shown(headings, shows_settled), rows)
+  accounts_section(
+    "Arrears",
+    accounts.filter(account => account.arrears > 0 or account.arrears_excess > 0),
+    [:underpaid, :already_paid, :withheld, :to_pay, :paid_in_excess],
+    shows_settled,
+  )
 }
 
 fn refunds(accounts: [Account]) -> Text {
-  rows = accounts
-    .filter(account => account.refund_due > 0)
-    .map(account => row([account.program], [account.refund_due]))
-  section("Refunds", ["Program"], ["To refund"], rows)
+  due = accounts.filter(account => account.refund_due > 0)
+  accounts_section("Refunds", due, [:to_refund], shows_settled: true)
+}
+
+fn accounts_section(
+  title: Str,
+  accounts: [Account],
+  columns: [Column],
+  shows_settled: Bool,
+) -> Text {
+  shown = columns.filter(column => shows_settled or not column.is_settled)
+  rows =
+    accounts.map(account => row([account.program], shown.map(column => column.sum_in(account))))
+  section(title, ["Program"], shown.map(column => Text(column.heading)), rows)
 }
 
 fn offsets(transfers: [Transfer]) -> Text {
