@@ -5,7 +5,7 @@ part src/promises
 
 import json { Json }
 import time { YearMonth, days_between }
-import ./src/balances { Balances, balance, less }
+import ./src/balances { Balances, balance }
 import ./src/forecast { Forecast }
 import ./src/household { History, Record }
 import ./src/ledger { assessed_on, sum_for }
@@ -250,9 +250,15 @@ fn waive_small_balances(edit debts: Debts, waive_up_to: Balances, credits: Credi
       and balance(debts, program) == (if is_small { 0 } else { owed })
   }
 
-  // What has been settled counts toward the limit, so paying a debt down doesn't make it small.
-  limits = less(less(waive_up_to, credits.repaid), credits.written_off)
-  before = debts
-  debts.retain((program, owed) => owed > balance(limits, program))
-  less(before, debts)
+  var waived = Balances()
+  for program, limit in waive_up_to {
+    // What has been settled counts toward the limit, so paying a debt down doesn't make it small.
+    owed = balance(debts, program)
+    credited = balance(credits.repaid, program) + balance(credits.written_off, program)
+    if owed > limit - credited { continue }
+    waived[program] = owed
+    debts[program] = 0
+  }
+
+  waived
 }

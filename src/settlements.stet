@@ -93,15 +93,16 @@ pub fn credit(settled: [Settlement], edit debts: Debts, edit arrears: Balances) 
 // Takes each sum off its balance. Returns the parts that fitted, and the parts beyond that.
 fn take_off(edit balances: Balances, sums: Balances) -> (Balances, Balances) {
   claim every program: Text {
-    fitted = min(balance(old balances, program), balance(sums, program))
-    balance(result.0, program) == fitted
-      and balance(result.1, program) == balance(sums, program) - fitted
-      and balance(balances, program) == balance(old balances, program) - fitted
+    part = min(balance(old balances, program), balance(sums, program))
+    balance(result.0, program) == part
+      and balance(result.1, program) == balance(sums, program) - part
+      and balance(balances, program) == balance(old balances, program) - part
   }
 
   beyond = less(sums, balances)
-  balances = less(balances, sums)
-  (less(sums, beyond), beyond)
+  fitted = less(sums, beyond)
+  for program, amount in fitted { balances[program] = balance(balances, program) - amount }
+  (fitted, beyond)
 }
 
 fn totals(settled: [Settlement], kind: Kind) -> Balances {
