@@ -1,35 +1,152 @@
 # Benefit Overpayment Review
 
-A library, with a small command, that recalculates interlocking assistance payments after a
-household change. It assigns each difference to late reporting or to agency delay, and returns the
-arrears, offsets, waived sums and a recovery schedule. A later review gives credit for what has been
-settled, and says what must be refunded.
+This is a library, with a small command, for a caseworker who has to put a household's benefits right
+after a change was reported late or acted on slowly. One benefit often counts as income for another,
+so one change can leave the first overpaid and the second underpaid.
 
-## The command
+You give it each program's formula, what was paid, and what changed. It works out what should have been
+paid. The household is *blamed* for an overpayment that its late report caused, and any other is waived.
+What a program underpaid is called *arrears*, and arrears may be *offset*, which means kept back to repay
+what the household is blamed for. The rest is scheduled over later months, without taking the household
+below a protected minimum income.
+
+## Review a case
+
+With Stet installed, run these in this folder:
 
     stet build src/overpayments/main.stet -o tmp/main
-    tmp/main examples/new-job.json           # prints the tables in examples/new-job.txt
+    tmp/main examples/new-job.json
+
+In [that case](examples/new-job.json), a job that began in January was reported in March, and the agency
+acted on it in May. The [output](examples/new-job.txt) starts with a table of each month's payments, and
+goes on:
+
+    Overpayments
+    Program  Overpaid  Offset  Scheduled  Waived: agency  Waived: small  Waived: unrecoverable
+    cash     1,600.00  320.00     480.00          800.00           0.00                   0.00
+    housing    320.00    0.00       0.00          160.00         160.00                   0.00
+
+    Arrears
+    Program  Underpaid  Withheld  To pay
+    food        320.00    320.00    0.00
+
+    Offsets
+    Arrears of  Repay  Amount
+    food        cash   320.00
+
+    Recovery schedule
+    Month    From  Repays  Amount  Income left  Protected minimum
+    2026-07  cash  cash     62.50     2,112.50           2,080.00
+    2026-07  food  cash     32.50     2,080.00           2,080.00
+    ...
+
+The cash program paid 1,600 too much. The 800 that it paid after the report is the agency's fault, so
+it's waived. Food counts cash as income, so it paid 320 too little, and those arrears are offset
+against cash. The last 480 is deducted over six months. Half of housing's overpayment is the agency's
+fault, and the other half is too small to recover.
+
+### The words that it uses
+
+| Word | What it means |
+|-|-|
+| program | A program is one benefit, such as cash, food or housing. |
+| award | An award is what a program should pay in a month, by its formula. |
+| fact | A fact is a number about the household that formulas use, such as its earnings. |
+| happened, reported, processed | A change to a fact *happens*, is *reported* by the household, and is *processed* when the agency acts on it. |
+| assessment day | The facts on this day of a month set that month's awards. |
+| blamed | The household is blamed for the part of a difference that its late report caused. The rest is the agency's. |
+| debt | A debt is the part of a program's overpayment that the household is blamed for. Nothing else is recovered. |
+| arrears | Arrears are what a program underpaid, and so owes the household. |
+| offset | An offset withholds arrears to repay a debt, so no money changes hands. |
+| deduction, direct payment | A deduction is taken out of a later award. A direct payment comes from the household's own pocket, and the tables show it as from `(direct)`. |
+| installment | An installment is one month's deductions and direct payments. The schedule lists them. |
+| cap | A cap is the most that may be deducted from one award, or paid directly, in a month. |
+| protected minimum | This is the monthly income that the schedule has to leave the household. |
+| waived, written off | A waived sum is one that this review doesn't recover. A write-off is a debt that a program has given up for good. |
+| settled | A sum is settled if it has really been repaid, refunded, paid out as arrears or written off. |
+
+### Options and errors
+
+With no file, the command reads the case from standard input. With `--json`, it prints the review as
+JSON:
+
     tmp/main --json < examples/new-job.json
 
-It exits with 1 if the case is refused, 2 if it can't be read or an option is wrong, and 3 if the
+It exits with 1 if it refuses the case, 2 if the case can't be read or an option is wrong, and 3 if the
 output was lost. A reader that closes the pipe ends it with 141.
 
-A refusal names the month, program, fact or unknown field that it's about, as the case spells it and
-with any control characters escaped:
+A refusal gives the first mistake that was found. It names the month, program, fact or unknown field that
+it's about, as the case spells it and with any control characters escaped:
 
     overpayments: "payments.2026-03.food": must be at least 0
     overpayments: "changes[0].value": must be a number (fact: "earnings")
 
 There's no name for a file that isn't JSON, or for totals that are too large to count.
 
-In the example, a job that began in January is reported in March and processed in May. Cash was
-overpaid by 1,600, which also made food 320 too low. The agency's 800 is waived, the food arrears
-offset 320, and the last 480 is deducted over six months.
+## Write a case
 
-### A second review
+A case is a JSON object, and [examples/new-job.json](examples/new-job.json) is a good one to start from.
+Money has at most two decimal places.
 
-After three months, 285 of that 480 has been deducted. To review the case again, move `first_month`
-to 2026-10 and list what was done, as [examples/second-review.json](examples/second-review.json) does:
+| Field | What it holds |
+|-|-|
+| `programs` | Each program's `name`, and a formula for its monthly `award`, in any order. |
+| `facts` | The household's numbers before any change, with up to six decimal places. |
+| `changes` | A `fact`, its new `value`, and the dates it `happened`, was `reported` and, if it has been, was `processed`. |
+| `payments` | What every program paid in each month to review, before deductions. Write 0 for nothing. Other months aren't reviewed. |
+| `settled` | Optional, in any order: the `month`, `kind`, `program` and `amount` of each sum that has been settled. Identical entries each count. |
+| `assessment_day` | The day whose facts set a month's awards. 1 if left out. |
+| `blame.report_within_days` | How long the household has to report a change. |
+| `blame.agency_grace_days` | How long the agency has to act on a late report. 0 if left out. |
+| `sharing` | Optional pairs: the arrears and awards of `from` may repay an overpayment of `to`. A program may always repay itself. |
+| `waive_up_to` | Optional, by program: a debt this small after offsets is waived. What was repaid or written off still counts toward its size. |
+| `recovery.first_month`, `last_month` | When deductions may be made. They start after the last payment and the last repayment in `settled`, and not before the month in which a blamed change was reported (see "How a review works"). |
+| `recovery.protected_minimum` | A formula for the monthly income that the household must keep. |
+| `recovery.other_income` | A formula for its income besides the awards, which are added for you. It's refused if it names a program anywhere. |
+| `recovery.max_deductions` | By program, a formula for the largest sum to deduct in a month, such as `25% * cash`. One that's left out gives nothing. |
+| `recovery.max_direct_payment` | A formula for the most that the household pays from its pocket in a month, apart from what clears a debt. 0 if left out. |
+| `recovery.clear_up_to` | A sum of money, such as `5`. When a month's payments leave no more than this of a debt, the household pays the rest directly in that month, if its protected minimum allows. 0 if left out. |
+
+Each entry in `settled` is of one of four kinds.
+
+| `kind` | What was settled |
+|-|-|
+| `repayment` | A deduction from any award, or a direct payment, that repaid this program. |
+| `refund` | Repayments that this program gave back. They can't total more than its repayments. |
+| `arrears_payment` | Arrears that this program paid out. |
+| `write_off` | Household debt that this program gave up for good. |
+
+### Formulas
+
+A formula has numbers (`12.5`, `30%`), the names of facts and programs, `+ - * /`, parentheses,
+comparisons (`< <= = <> >= >`, which give 1 or 0), and the functions `min`, `max`, `if(test, a, b)`,
+`and`, `or`, `floor`, `ceil` and `round`. Its arithmetic is exact.
+
+If a program's rate changed, make the rate a fact, with a change that was reported on the day it
+happened. **Give that change a `processed` date too,** which is the day that the agency began to pay
+the new rate. Without one, it never reaches the *awards in payment*, which are those that the agency
+pays on what it has processed. The schedule then assumes that the household may still get the old rate.
+
+Say that cash's 450 rises to 550 on 2026-07-01, and the minimum is 2175. With no `processed` date, nothing
+is scheduled, and all 480.00 is waived as unrecoverable. If the change was processed that day, all of it
+is scheduled, at up to 50.00 a month.
+
+The minimum and the caps may name programs. To keep an award out of the household's income, add it to
+the minimum, as in `1530 + housing`.
+
+A percentage has to be of something. It's refused unless it lies, at any depth, within one side of a
+`*`, a `/` or a comparison. So `25%` and `2080 + 5%` are refused: write `25% * cash` and `2080 * 105%`.
+That doesn't catch every such slip, since `2 * (1040 + 5%)` is accepted, and is 2,080.10.
+
+Write 1200 with no comma, and 2080.50 with a point. A comma with a digit directly on each side is
+refused, even in `if(test,100,200)` or `min(tier2,200)`. One with a space after it always parts two
+arguments.
+
+## Review a case again
+
+A later review gives credit for what has been settled, and says what must be refunded. Say that three
+months have passed, and 285 of the example's 480 has been deducted. Move `first_month` to 2026-10 and
+list what was done, as [examples/second-review.json](examples/second-review.json) does:
 
     "settled": [
       { "month": "2026-07", "kind": "repayment", "program": "cash", "amount": 95 },
@@ -58,11 +175,28 @@ To review a case whose recovery has ended, move both `first_month` and `last_mon
 month after the last is refused. List what was waived as unrecoverable as a write-off, or it's
 scheduled again.
 
-An account's settled figures are `repaid`, `refund_due`, `waived.written_off`, `arrears_paid` and
-`arrears_excess`. JSON always has them. The tables have their columns, and "Refunds", only if one of
-them isn't 0 in some account.
+Each program has an account in the review, whose settled figures are `repaid`, `refund_due`,
+`waived.written_off`, `arrears_paid` and `arrears_excess`. JSON always has them. The tables have their
+columns, and "Refunds", only if one of them isn't 0 in some account.
 
-## The library
+### What a later review can undo
+
+Offsets move no money, so they aren't listed in `settled`. Each review works out its offsets and its
+waivers afresh, and that can surprise you in two ways.
+
+**A waived debt takes later arrears, unless it's listed as a write-off.** The second review above doesn't
+list housing's waived 160.00. If housing then pays 100.00 too little in June, those arrears are withheld
+for that debt, and only 60.00 is waived. To make the waiver final, and the 100.00 payable, add this:
+
+    { "month": "2026-07", "kind": "write_off", "program": "housing", "amount": 160 }
+
+**An offset is never final.** A program's arrears repay its own debt first, so a later debt can take the
+arrears that had repaid another program. In the example, food's 320.00 repaid cash. If a later review
+blames the household for 150.00 of food, the arrears repay that, and only 170.00 is left for cash. So the
+household owes cash 150.00 again, even if it had repaid all 480.00, and even if food's `waive_up_to`
+would have covered the new debt. No entry in `settled` makes an offset final.
+
+## Use the library
 
 Add it to your program with `stet add THIS_FOLDER agency/overpayments`, where `agency` is a scope of
 your choice. Then build a `Case` or read one from JSON, and call `review`. It does no input or
@@ -75,55 +209,6 @@ that a caller needs.
     fn arrears_withheld(case_json: [u8]) -> Amount {
       review(json.decode_strict<Case>(case_json)).accounts.sum(account => account.arrears_withheld)
     }
-
-## A case
-
-Start from [examples/new-job.json](examples/new-job.json). Money has at most two decimal places.
-
-| Field | What it holds |
-|-|-|
-| `programs` | Each program's `name`, and a formula for its monthly `award`, in any order. |
-| `facts` | The household's numbers before any change, with up to six decimal places. |
-| `changes` | A `fact`, its new `value`, and the dates it `happened`, was `reported` and, if it has been, was `processed`. |
-| `payments` | What every program paid in each month to review, before deductions. Write 0 for nothing. |
-| `settled` | Optional, in any order: the `month`, `kind`, `program` and `amount` of each sum that has been settled. Identical entries each count. |
-| `assessment_day` | The day whose facts set a month's awards. 1 if left out. |
-| `blame.report_within_days` | How long the household has to report a change. |
-| `blame.agency_grace_days` | How long the agency has to act on a late report. 0 if left out. |
-| `sharing` | Optional pairs: the arrears and awards of `from` may repay an overpayment of `to`. |
-| `waive_up_to` | Optional, by program: a debt this small after offsets is waived. What was repaid or written off still counts toward its size. |
-| `recovery.first_month`, `last_month` | When deductions may be made. They start after the last payment and the last repayment in `settled`, and not before the month in which a blamed change was reported (see "How a review works"). |
-| `recovery.protected_minimum` | A formula for the monthly income that the household must keep. |
-| `recovery.other_income` | A formula for its income besides the awards, which are added for you. It's refused if it names a program anywhere. |
-| `recovery.max_deductions` | By program, a formula for the largest sum to deduct in a month, such as `25% * cash`. One that's left out gives nothing. |
-| `recovery.max_direct_payment` | A formula for the most that the household pays from its pocket in a month, apart from what clears a debt. 0 if left out. |
-| `recovery.clear_up_to` | A sum of money, such as `5`. When a month's payments leave no more than this of a debt, the household pays the rest directly in that month, if its protected minimum allows. 0 if left out. |
-
-| `kind` | What was settled |
-|-|-|
-| `repayment` | A deduction from any award, or a direct payment, that repaid this program. |
-| `refund` | Repayments that this program gave back. They can't total more than its repayments. |
-| `arrears_payment` | Arrears that this program paid out. |
-| `write_off` | Household debt that this program gave up for good. |
-
-Offsets move no money, so they aren't listed, and each review works them out afresh. Waivers are
-worked out afresh too. To make a small or unrecoverable one final, list it as a write-off.
-
-A formula has numbers (`12.5`, `30%`), the names of facts and programs, `+ - * /`, parentheses,
-comparisons (`< <= = <> >= >`, which give 1 or 0), and the functions `min`, `max`, `if(test, a, b)`,
-`and`, `or`, `floor`, `ceil` and `round`. Its arithmetic is exact. If a program's rate changed, make
-the rate a fact, with a change that was reported on the day it happened.
-
-The minimum and the caps may name programs. To keep an award out of the household's income, add it to
-the minimum, as in `1530 + housing`.
-
-A percentage has to be of something. It's refused unless it lies, at any depth, within one side of a
-`*`, a `/` or a comparison. So `25%` and `2080 + 5%` are refused: write `25% * cash` and `2080 * 105%`.
-That doesn't catch every such slip, since `2 * (1040 + 5%)` is accepted, and is 2,080.10.
-
-Write 1200 with no comma, and 2080.50 with a point. A comma with a digit directly on each side is
-refused, even in `if(test,100,200)` or `min(tier2,200)`. One with a space after it always parts two
-arguments.
 
 ## How a review works
 
@@ -140,12 +225,13 @@ arguments.
    Its write-offs come off what's left, and any beyond that lapses. Its arrears payments come off its
    arrears. Any beyond that is the agency's error, which isn't recovered and never lessens a refund.
 4. **Offset.** The arrears that are left repay the debts that are left: a program's own debt first, and
-   then others in the order of `sharing`, even if another order would recover more. The
-   remaining arrears are payable, whoever caused them.
+   then others in the order of `sharing`, even if another order would recover more. The remaining arrears
+   are payable, whoever caused them.
 5. **Schedule.** A balance is waived as small if it's within `waive_up_to` together with what has been
    repaid and written off. The rest is deducted as early as it can be from the income above the
-   protected minimum, by the same routes, and last by direct payment. A month with no room is left
-   out. What's still owed after the last month is waived as unrecoverable.
+   protected minimum, first from the program's own award and then in the order of `sharing`.
+   Direct payments come last. A month with no room is left out. What's still owed after the last month
+   is waived as unrecoverable.
 
 **Recovery waits for a late report.** If the household is blamed for a change on the assessment day of
 any month in `payments`, `first_month` can't be before the month in which that change was reported. Such
@@ -171,7 +257,8 @@ example ends in October, and not with 5.00 in November:
 - The sum is on top of `max_direct_payment`, even where that's 0. The limit is for each debt by itself,
   and applies in `last_month` too.
 - **The protected minimum still holds.** If all that's left of a debt doesn't fit above it, none of
-  that is cleared in that month. So with the example's own minimum of 2,080, `clear_up_to` changes nothing.
+  that is cleared in that month. So with the example's own minimum of 2,080, `clear_up_to` changes
+  nothing.
 - It's an ordinary direct payment, after the month's others, and counts as `scheduled`. If the month
   already has a direct payment to that program, the two become one.
 - An offset or a listed repayment isn't a payment in a month of the schedule, so neither gets a debt
@@ -201,8 +288,10 @@ day with no earnings can stop that month's recovery, and what's left at the end 
 
 ## What's proved, and what's tested
 
-These are proved of every review that the library returns. The claims are at the top of `review`,
-and under the types `Line` and `Installment`.
+These are proved of every review that the library returns. A proof covers every case, where a test tries
+only some, and `stet prove` checks them all. The claims are at the top of `review`, under the headings
+below, and under the types `Line` and `Installment`. A *line* is one program's payment in one month, and
+an *account* says what became of all of one program's overpayments and arrears.
 
 **Awards**
 - Every payment has exactly one line, and every program has exactly one account.
@@ -242,13 +331,13 @@ and under the types `Line` and `Installment`.
   `clear_up_to`, and finishes a debt that the month was already paying toward.
 - A debt that a month pays toward is left unfinished only if the rest is more than `clear_up_to`, or
   doesn't fit above the minimum.
-- The schedule never takes a cent more for a program than is owed to it after offsets.
 - An installment shows the awards, other income and protected minimum of a reading with the least
   income above its minimum.
 
 **Accounts**
 - For each program, the overpaid sum equals what's repaid, offset, scheduled and waived, and the
   underpaid sum equals the arrears that are already paid, withheld and payable.
+- The schedule never takes a cent more for a program than is owed to it after offsets.
 - No arrears are paid out while a debt that they may repay is left.
 - A debt is waived as small if, and only if, all that's left after offsets, with what has been
   repaid and written off, is within `waive_up_to`.
@@ -265,25 +354,40 @@ the minimum and the caps hold only on the two sets of awards, so not if the agen
 as when it has stopped an award by mistake. An offset isn't limited by the minimum or the caps,
 and can withhold all of a program's arrears.
 
-**Only tested**
-- Reading formulas. Generated ones are written out and read back, or refused for a percentage of
-  nothing or a comma between two digits.
-- Which cases are refused, such as those with a circle of awards or a division by zero, and that
-  the others are accepted.
-- The order of the lines, the order in which sources and debts are taken, and that a debt is
-  recovered as early as it can be.
-- The order in which debts are cleared, that clearing comes after a month's other payments and takes
-  no room from them, and that two direct payments to one program become one.
-- Which reading an installment shows in a tie.
-- That a review which was partly carried out, and is listed in `settled`, is followed by one with the
+**These are only tested.**
+- Formulas are read as they were written. Generated ones are written out and read back, or refused for a
+  percentage of nothing or a comma between two digits.
+- The right cases are refused, such as those with a circle of awards or a division by zero, and the
+  others are accepted.
+- Lines, sources and debts are taken in the right order, and a debt is recovered as early as it can be.
+- Debts are cleared in the case's order. Clearing comes after a month's other payments and takes no room
+  from them, and two direct payments to one program become one.
+- In a tie, an installment shows the right reading.
+- A review that was partly carried out, and is listed in `settled`, is followed by one with the
   same offsets, the rest of the same schedule, and no more arrears or refunds to pay. That covers
   months up to `last_month`, and the schedule may differ if a write-off clears a debt sooner.
-- Reading and writing JSON, the printed tables, the words of a refusal and the exit codes.
-- That another program can add the library and call it.
+- JSON is read and written correctly, and the printed tables, the words of a refusal and the exit codes
+  are right.
+- Another program can add the library and call it.
 
 The tests include a comparison with an independent model on generated cases, and an audit of a very
-large case in test/large.py.
+large case in test/large.py. `stet test --scripts` runs them all.
 
 **Checked at run time.** A case whose totals don't fit in 64 bits of cents is refused. The dependency
 order comes from a library that isn't proved, so every review checks that it has each program, and
 that no award is used before it has been worked out. It would panic otherwise.
+
+## Finding your way in the code
+
+Start at `review` in overpayments.stet, which follows the five steps above.
+
+| Job | Where it is |
+|-|-|
+| Formulas | src/formula.stet, src/parser.stet and src/evaluator.stet |
+| Recalculate and assign | src/programs.stet, src/household.stet and src/ledger.stet |
+| Credit | src/settlements.stet |
+| Offset | src/offsets.stet, along the routes of src/transfers.stet |
+| Schedule | src/recovery.stet, with src/terms.stet, src/forecast.stet and src/clearing.stet |
+| What the proofs say | src/promises.stet, src/plan.stet and src/meaning.stet |
+| The command | src/overpayments/ |
+| Tests | A module's are beside it. tests/ has whole reviews by subject, and test/ has scripts. |

@@ -90,7 +90,7 @@ pub Case is Json
 pub Review is Json
 
 pub fn review(case: Case) -> Review fails Problem {
-  // These are in the order of README.md's "What's proved". src/promises.stet spells them out.
+  // The headings are those of "What's proved" in README.md. src/promises.stet has the details.
 
   // Awards
   claim if succeeds { ledger.covers(result.lines, case.payments) }
