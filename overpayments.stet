@@ -157,7 +157,7 @@ pub fn review(case: Case) -> Review fails Problem {
   }
 
   // Each step from here on takes its part out of these two, and leaves the rest for the next.
-  var debts = copy totals.blamed_on_household, arrears = copy totals.underpaid
+  var debts = take totals.blamed_on_household, arrears = copy totals.underpaid
 
   // 3. Credit what has been settled.
   credits = settlements.credit(case.settled, edit debts, edit arrears)
@@ -252,8 +252,10 @@ fn waive_small_balances(edit debts: Debts, waive_up_to: Balances, credits: Credi
 
   var waived = Balances()
   for program, limit in waive_up_to {
-    // What has been settled counts toward the limit, so paying a debt down doesn't make it small.
     owed = balance(debts, program)
+    if owed == 0 { continue }
+
+    // What has been settled counts toward the limit, so paying a debt down doesn't make it small.
     credited = balance(credits.repaid, program) + balance(credits.written_off, program)
     if owed > limit - credited { continue }
     waived[program] = owed

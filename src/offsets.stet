@@ -15,17 +15,17 @@ pub fn withhold(routes: [Route], edit debts: Debts, edit arrears: Balances) -> O
   // No cent appears or disappears.
   claim if succeeds {
     every program: Text {
-      repaid = balance(result.repaid, program)
-      repaid.units == repaid_to(result.transfers, program)
-        and balance(debts, program) + repaid == balance(old debts, program)
+      paid = balance(result.repaid, program)
+      paid.units == repaid_to(result.transfers, program)
+        and balance(debts, program) + paid == balance(old debts, program)
     }
   }
 
   claim if succeeds {
     every program: Text {
-      withheld = balance(result.withheld, program)
-      withheld.units == taken_from(result.transfers, :program(program))
-        and balance(arrears, program) + withheld == balance(old arrears, program)
+      taken = balance(result.withheld, program)
+      taken.units == taken_from(result.transfers, :program(program))
+        and balance(arrears, program) + taken == balance(old arrears, program)
     }
   }
 
@@ -46,11 +46,23 @@ pub fn withhold(routes: [Route], edit debts: Debts, edit arrears: Balances) -> O
 
   // This limit never cuts the offsets short, since it's only reached when no arrears are left.
   limit = money.total(arrears.values()) else fail Problem.totals_too_large
-  (owed, unpaid) = (debts, arrears)
   var funds = as_funds(arrears)
   transfers = collect(routes, edit funds, edit debts, limit)
-  arrears = by_program(funds)
-  Offsets { transfers, repaid: less(owed, debts), withheld: less(unpaid, arrears) }
+
+  var repaid = Balances(), withheld = Balances()
+  for at, transfer in transfers {
+    invariant every program: Text {
+      balance(repaid, program).units == repaid_to(transfers[..at], program)
+        and balance(withheld, program).units == taken_from(transfers[..at], :program(program))
+    }
+
+    :program(source) = transfer.from else panic("only programs have arrears")
+    repaid.get_or_insert(transfer.to, 0) += transfer.amount
+    withheld.get_or_insert(source, 0) += transfer.amount
+  }
+
+  arrears = less(arrears, withheld)
+  Offsets { transfers, repaid, withheld }
 }
 
 fn as_funds(arrears: Balances) -> Funds {
@@ -64,22 +76,4 @@ fn as_funds(arrears: Balances) -> Funds {
   var funds = Funds()
   for program, amount in arrears { funds[:program(program)] = amount }
   funds
-}
-
-fn by_program(funds: Funds) -> Balances {
-  claim every program: Text {
-    balance(result, program) == balance(funds, :program(program))
-  }
-
-  var arrears = Balances()
-  for source, amount in funds {
-    invariant every program: Text {
-      balance(arrears, program)
-        == if _rest.has(:program(program)) { 0 } else { balance(funds, :program(program)) }
-    }
-
-    if source is :program(name) { arrears[name] = amount }
-  }
-
-  arrears
 }

@@ -99,9 +99,15 @@ fn take_off(edit balances: Balances, sums: Balances) -> (Balances, Balances) {
       and balance(balances, program) == balance(old balances, program) - part
   }
 
-  beyond = less(sums, balances)
-  fitted = less(sums, beyond)
-  for program, amount in fitted { balances[program] = balance(balances, program) - amount }
+  var fitted = Balances(), beyond = Balances()
+  for program, sum in sums {
+    edit left = balances.get_or_insert(program, 0)
+    amount = min(left, sum)
+    left -= amount
+    fitted[program] = amount
+    if amount < sum { beyond[program] = sum - amount }
+  }
+
   (fitted, beyond)
 }
 
